@@ -1,0 +1,15 @@
+test "a child keeps their sleeve when they change places" {
+  var stack = Stack(top: Pose(lean: 10))
+  stack.put_in_sleeve(:near, :otis)
+  stack.swap(:middle, :top)
+  expect Tier.all.map(tier => stack.child(tier)) == [:maud, :pip, :otis]
+  expect Tier.all.map(tier => stack.sleeve_of(tier, :near)) == [none, none, some(:near)]
+  expect Tier.all.map(tier => stack.sleeve_of(tier, :far)) == [none, some(:far), none]
+  expect stack.pose(:top).angle(:lean) == 10
+}
+
+test "turning a joint moves only that child" {
+  var stack = Stack()
+  stack.turn(:middle, :far_elbow, 90)
+  expect Tier.all.map(tier => stack.pose(tier).angle(:far_elbow)) == [0, 90, 0]
+}
