@@ -1,0 +1,20 @@
+import random
+import ./pose { Joint }
+import ./stack { Stack, Tier }
+import ./vector { Vector, at }
+
+pub fn is_at(point: Vector, x: F64, y: F64, within: F64 = 0.01) -> Bool {
+  point.distance_to(at(x, y)) <= within
+}
+
+// Generated angles lean toward small numbers and limits, so this spreads them over whole ranges.
+pub fn scrambled(take stack: Stack, seed: Int) -> Stack {
+  var dice = random.new(u64.wrap(seed))
+  for tier in Tier.all {
+    for joint in Joint.all {
+      stack.turn(tier, joint, joint.low + dice.below(joint.high - joint.low + 1))
+    }
+  }
+
+  stack
+}
