@@ -21,12 +21,26 @@ pub data Outfit {
   far_trouser: Trouser,
 }
 
-pub fn Outfit.pieces(self) -> List<Shape> {
-  [
-    @coat, @head, @hat,
-    @near_sleeve.cloth, @near_sleeve.glove, @far_sleeve.cloth, @far_sleeve.glove,
-    @near_trouser.cloth, @near_trouser.shoe, @far_trouser.cloth, @far_trouser.shoe,
+pub type Garment = coat | head | hat | sleeve | glove | trouser | shoe
+pub data Piece { garment: Garment, shape: Shape }
+
+// From the back of the picture to the front.
+pub fn Outfit.pieces(self) -> List<Piece> {
+  pieces: List<(Garment, Shape)> = [
+    (:glove, @far_sleeve.glove),
+    (:sleeve, @far_sleeve.cloth),
+    (:shoe, @far_trouser.shoe),
+    (:trouser, @far_trouser.cloth),
+    (:shoe, @near_trouser.shoe),
+    (:trouser, @near_trouser.cloth),
+    (:head, @head),
+    (:coat, @coat),
+    (:hat, @hat),
+    (:glove, @near_sleeve.glove),
+    (:sleeve, @near_sleeve.cloth),
   ]
+
+  pieces.map(((garment, shape)) => Piece { garment, shape })
 }
 
 pub fn coat_over(discs: [Disc]) -> Shape { wrap(discs, coat_tautness) }

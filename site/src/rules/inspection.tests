@@ -1,0 +1,85 @@
+import ./disguise { dress }
+import ./helpers { scrambled }
+import ./pose { Pose }
+import ./stack { Stack }
+import ./vector { Vector }
+
+fn upright() -> Figure { Figure(Posture {}) }
+
+fn finding_for(stack: Stack) -> Finding {
+  inspect(Silhouette(dress(stack)), upright()) else panic("no stack is a perfect adult")
+}
+
+fn is_lump_at(stack: Stack, place: Place) -> Bool {
+  finding = finding_for(stack)
+  finding.place == place and finding.difference is :lump(_)
+}
+
+test "a lump is named for the part of the adult that it sticks out of" {
+  expect is_lump_at(Stack(middle: Pose(near_arm: (90, 0))), :stomach)
+  expect is_lump_at(Stack(middle: Pose(near_arm: (130, 0))), :chest)
+  expect is_lump_at(Stack(middle: Pose(near_arm: (-70, 0))), :back)
+  expect is_lump_at(Stack(bottom: Pose(near_arm: (-70, 0))), :seat)
+  expect is_lump_at(Stack(bottom: Pose(far_leg: (0, 90))), :hem)
+}
+
+test "of two lumps, the larger is the one that's found" {
+  expect is_lump_at(Stack(middle: Pose(near_arm: (90, 0), far_arm: (-70, 150))), :stomach)
+  expect is_lump_at(Stack(middle: Pose(near_arm: (30, 0), far_arm: (-70, 0))), :back)
+}
+
+test "a hand that should be there and isn't is a hollow" {
+  // The adult's fingertips are 63 cm forward, and the coat's chest is about 40 cm short of them.
+  finding = inspect(Silhouette(dress(Stack())), Figure(Posture { near_arm: (90, 90) }))
+    else panic("they differ")
+  expect finding.place == :hand and finding.difference is :hollow(_)
+  expect 40.0 < finding.centimeters() < 48.0
+}
+
+test "a real adult differs from himself by no more than rounding" {
+  figure = upright()
+  expect (inspect(figure.silhouette, figure)?.centimeters() else 0.0) < 0.1
+}
+
+// This model knows nothing of outlines or dots. It measures to the polygons' own sides.
+fn distance_outside(point: Vector, other: Silhouette) -> F64 {
+  if other.pieces.any(piece => piece.shape.contains(point)) { return 0.0 }
+
+  var least = F64.infinity()
+  for piece in other.pieces {
+    corners = piece.shape.corners
+    for index, from in corners {
+      side = corners[(index + 1) % corners.size] - from
+      offset = point - from
+      share = (offset.x * side.x + offset.y * side.y) / max(side.length().powi(2), 1e-12)
+      least = min(least, point.distance_to(from + side * share.clamp(0.0, 1.0)))
+    }
+  }
+
+  least
+}
+
+fn furthest_outside(one: Silhouette, other: Silhouette) -> F64 {
+  var furthest = 0.0
+  for piece in one.pieces {
+    for point in piece.shape.dotted(1.0) {
+      is_buried = one.pieces.any(cover => cover != piece and cover.shape.contains(point))
+      if not is_buried { furthest = max(furthest, distance_outside(point, other)) }
+    }
+  }
+
+  furthest
+}
+
+test "the finding is as large as any difference between the drawn shapes" (
+  start: Stack,
+  seed: Int,
+) {
+  set_time_limit(120s)
+  stack = scrambled(start, seed)
+  (coat, figure) = (Silhouette(dress(stack)), upright().silhouette)
+  greatest = max(furthest_outside(coat, figure), furthest_outside(figure, coat))
+
+  // The dots are 2 cm apart, so the banker can be out by that much and no more.
+  expect finding_for(stack).centimeters().is_near(greatest, 2.0)
+}
