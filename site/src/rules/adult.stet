@@ -52,7 +52,7 @@ pub fn Adult.new(posture: Posture) -> Adult {
   Adult {
     outfit: Outfit {
       coat: outfit.coat_over(flesh(posture, trunk, legs)),
-      head: outfit.head(head),
+      head: outfit.head(head, posture.neck),
       hat: outfit.hat(head, posture.neck),
       near_sleeve: Sleeve(seam, limb(seam, posture.near_arm, arm_bone)),
       far_sleeve: Sleeve(seam, limb(seam, posture.far_arm, arm_bone)),

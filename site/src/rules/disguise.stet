@@ -16,7 +16,7 @@ pub fn dress(stack: Stack) -> Outfit {
   skeleton = Skeleton(stack)
   Outfit {
     coat: outfit.coat_over(Tier.all.flat_map(tier => lumps(stack, tier, skeleton.body(tier)))),
-    head: outfit.head(skeleton.top.head),
+    head: outfit.head(skeleton.top.head, skeleton.top.lean),
     hat: outfit.hat(skeleton.top.head, skeleton.top.lean),
     near_sleeve: sleeve(stack, skeleton, :near),
     far_sleeve: sleeve(stack, skeleton, :far),

@@ -40,7 +40,7 @@ test "whatever the pose, the coat hides two heads and the riders' legs" (start: 
   Skeleton { bottom, middle, top } = Skeleton(stack)
   coat = dress(stack).coat
   for head in [bottom.head, middle.head] {
-    expect outfit.head(head).corners.all(corner => coat.contains(corner))
+    expect outfit.circle(head, head_radius).corners.all(corner => coat.contains(corner))
   }
 
   for leg in [middle.near_leg, middle.far_leg, top.near_leg, top.far_leg] {

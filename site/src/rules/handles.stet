@@ -59,7 +59,7 @@ pub fn pulled(take stack: Stack, handle: Handle, target: Vector) -> Stack {
   body = Skeleton(stack).body(tier)
   above_floor = at(target.x, max(target.y, ankle_height))
   match handle.part {
-    :head => lean(edit stack, tier, body, target)
+    :head => lean(edit stack, tier, target)
     :elbow(side) => swing(edit stack, tier, side.shoulder(), target - body.shoulders)
     :knee(side) => swing(edit stack, tier, side.hip(), above_floor - body.hips)
     :hand(side) => reach(edit stack, tier, arm_hinges(body, side), target - body.shoulders)
@@ -73,19 +73,25 @@ pub fn pulled(take stack: Stack, handle: Handle, target: Vector) -> Stack {
 }
 
 // The child bends at the hips, so the legs stay where they were for as long as they can.
-fn lean(edit stack: Stack, tier: Tier, body: Body, target: Vector) {
-  var pose = stack.pose(tier), best = body.lean, best_miss = body.head.distance_to(target)
-  for degrees in Joint.lean.low..=Joint.lean.high {
-    pose.turn(:lean, degrees)
-    miss = Body(body.child, pose, Vector {}, is_carrying: tier != :top).head
-      .distance_to(target - body.hips)
-    if miss < best_miss { (best, best_miss) = (degrees, miss) }
+fn leaning(take stack: Stack, tier: Tier, degrees: Int) -> Stack {
+  before = stack.pose(tier)
+  stack.turn(tier, :lean, degrees)
+  for side in Side.all {
+    stack.turn(tier, side.hip(), before.angle(side.hip()) + degrees - before.angle(:lean))
   }
 
-  stack.turn(tier, :lean, best)
-  for side in Side.all {
-    stack.turn(tier, side.hip(), pose.angle(side.hip()) + best - body.lean)
-  }
+  stack
+}
+
+// Once the legs have to follow, the hips move too. No formula covers that, so this tries each
+// angle.
+fn lean(edit stack: Stack, tier: Tier, target: Vector) {
+  tries = List.filled_by(
+    Joint.lean.high - Joint.lean.low + 1,
+    step => leaning(stack, tier, Joint.lean.low + step),
+  )
+  stack = tries.min_by(each => Skeleton(each).body(tier).head.distance_to(target))
+    else panic("a lean has a range")
 }
 
 // Points a limb's upper bone along an offset.

@@ -13,7 +13,8 @@ pub fn Figure.new(posture: Posture) -> Figure {
 // The greatest difference, and the figure's name for where it is.
 pub data Finding { place: Place, difference: Difference }
 
-pub fn Finding.centimeters(self) -> F64 { @difference.gap().centimeters() }
+// This is rounded once, so that the number on the screen is the number that's judged.
+pub fn Finding.centimeters(self) -> Int { @difference.gap().centimeters().round().to_int_clamped() }
 
 pub fn inspect(coat: Silhouette, figure: Figure) -> Finding? {
   difference =

@@ -33,12 +33,12 @@ test "a hand that should be there and isn't is a hollow" {
   finding = inspect(Silhouette(dress(Stack())), Figure(Posture { near_arm: (90, 90) }))
     else panic("they differ")
   expect finding.place == :hand and finding.difference is :hollow(_)
-  expect 40.0 < finding.centimeters() < 48.0
+  expect 40 < finding.centimeters() < 48
 }
 
 test "a real adult differs from himself by no more than rounding" {
   figure = upright()
-  expect (inspect(figure.silhouette, figure)?.centimeters() else 0.0) < 0.1
+  expect (inspect(figure.silhouette, figure)?.centimeters() else 0) == 0
 }
 
 // This model knows nothing of outlines or dots. It measures to the polygons' own sides.
@@ -81,5 +81,5 @@ test "the finding is as large as any difference between the drawn shapes" (
   greatest = max(furthest_outside(coat, figure), furthest_outside(figure, coat))
 
   // The dots are 2 cm apart, so the banker can be out by that much and no more.
-  expect finding_for(stack).centimeters().is_near(greatest, 2.0)
+  expect finding_for(stack).difference.gap().centimeters().is_near(greatest, 2.0)
 }

@@ -75,7 +75,10 @@ pub fn Trouser.new(leg: Limb) -> Trouser {
   }
 }
 
-pub fn head(center: Vector) -> Shape { circle(center, head_radius) }
+pub fn head(center: Vector, lean: Int) -> Shape {
+  nose = Disc { center: center + along(F64(82 - lean), head_radius), radius: 2.4 }
+  wrap([Disc { center, radius: head_radius }, nose], 1.5)
+}
 
 // A bowler, on a head that leans forward by so many degrees.
 pub fn hat(center: Vector, lean: Int) -> Shape {
@@ -87,4 +90,4 @@ pub fn hat(center: Vector, lean: Int) -> Shape {
   Shape(corners.map(((x, y)) => center + forward * x + up * y))
 }
 
-fn circle(center: Vector, radius: F64) -> Shape { wrap([Disc { center, radius }], 1.0) }
+pub fn circle(center: Vector, radius: F64) -> Shape { wrap([Disc { center, radius }], 1.0) }
