@@ -1,4 +1,4 @@
-import test_tabs { open_tab }
+import test_tabs { css, open_tab }
 import ./driver { points_of }
 import ./rules/helpers { is_at }
 import ./rules/shape { Shape }
@@ -9,15 +9,26 @@ with test_tabs
 test "the first scene shows Otis's arm poking the coat out past the dotted line" {
   tab = open_tab("/")
 
-  // His bones are 25 cm long, and point 85 and 120 degrees up from straight down.
+  // His bones are 25 cm long, and point 75 and 105 degrees up from straight down.
   arm = points_of(tab, ".near-arm.child-otis .arm .paint")
-  expect is_at(arm[0], -2.0, 136.0) and is_at(arm[1], 22.9, 133.82) and is_at(arm[2], 44.56, 146.32)
+  expect is_at(arm[0], -2.0, 136.0) and is_at(arm[1], 22.15, 129.53) and is_at(arm[2], 46.3, 136.0)
 
   coat = Shape(points_of(tab, ".stage .cloth-coat"))
-  expect coat.contains(at(49.0, 146.0)) and not coat.contains(at(52.0, 146.0))
+  expect coat.contains(at(51.0, 136.0)) and not coat.contains(at(53.0, 136.0))
 
   // The adult's paunch is 21 cm round and 4 cm forward, and his hat is 20.3 cm above his head.
   dotted = points_of(tab, ".dotted")
   expect (dotted.map(dot => dot.x).max() else 0.0).is_near(25.0, 0.2)
   expect (dotted.map(dot => dot.y).max() else 0.0).is_near(203.3, 0.2)
+}
+
+test "the banker's remark, his ruler and its label all point at Otis's hand" {
+  tab = open_tab("/")
+  expect tab.texts(css(".speech")) == ["I believe your stomach just waved at me, sir."]
+
+  // The hand is 42.6 cm from the middle of the paunch. With their radii of 6 and 21, that's 27.6.
+  ruler = points_of(tab, ".rule")
+  expect is_at(ruler[0], 25.0, 133.0, within: 2.0) and is_at(ruler[1], 52.3, 136.5, within: 2.0)
+  expect tab.texts(css(".ruler text")) == ["28 cm"]
+  expect tab.count(css(".banker-suspicious")) == 1
 }

@@ -12,3 +12,5 @@ pub live skeleton = Skeleton(@stack)
 pub live outfit = disguise.dress(@stack)
 pub live silhouette = Silhouette(@outfit)
 pub live figure = Figure(@scene.posture())
+pub live finding = inspection.inspect(@silhouette, @figure)
+pub live gap = @finding?.centimeters() else 0

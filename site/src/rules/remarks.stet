@@ -35,7 +35,7 @@ table about_lump(place: Place) -> (Str, Str) {
   :hat       => ("There is a good deal going on around your", ", sir.")
   :head      => ("Something is crowding your", ". Is it with you?")
   :shoulders => ("Forgive me, but your", " seem to be trying to leave.")
-  :chest     => ("Is that a second application form in your", "? It’s wriggling.")
+  :chest     => ("Is something nesting in your", "? It just sneezed.")
   :back      => ("I don’t wish to alarm you, but your", " has grown a corner.")
   :stomach   => ("I believe your", " just waved at me, sir.")
   :seat      => ("The bank does not lend to tails. Kindly explain your", ".")

@@ -51,7 +51,7 @@ pub fn Scene.opening(self) -> Stack {
   match self {
     :queue => {
       bottom = Pose(near_arm: (15, 30), far_arm: (-62, 10))
-      middle = Pose(near_arm: (85, 35), far_arm: (-8, 5), near_leg: (40, 55))
+      middle = Pose(near_arm: (75, 30), far_arm: (-8, 5), near_leg: (40, 55))
     }
     :handshake => top.turn(:near_shoulder, 80)
     :oath => middle.turn(:far_shoulder, -50)

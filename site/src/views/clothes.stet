@@ -10,6 +10,13 @@ pub view Shadow(pieces: [Piece]) {
   for index, piece in pieces key index { <path d={paths.outline(piece.shape)}/> }
 }
 
+// The inside of the clothes, which goes behind the children.
+pub view Lining(pieces: [Piece]) {
+  for index, piece in pieces key index {
+    <path class="lining lining-{piece.garment.name}" d={paths.outline(piece.shape)}/>
+  }
+}
+
 // While the coat is open, the children show through it.
 pub view Disguise(outfit: Outfit, skeleton: Skeleton, mood: Mood, is_closed: Bool) {
   live top = skeleton.top

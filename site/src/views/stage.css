@@ -1,5 +1,35 @@
-.stage { position: relative; overflow: hidden; border-radius: 10px; background: #f3e7cd; }
+.stage { position: relative; container-type: inline-size; }
+.frame { overflow: hidden; border-radius: 10px; }
 svg { display: block; width: 100%; user-select: none; -webkit-user-select: none; }
-.wanted { fill: var(--request); opacity: 0.2; }
-.lining { fill: #ecd3a4; }
-.dotted { stroke: var(--request); stroke-width: 1.1; stroke-linecap: round; }
+.wanted { fill: #b9cdea; opacity: 0.85; }
+
+/* The bubble grows upward, so that its tail stays at the banker's head. */
+.speech {
+  position: absolute;
+  right: 2%;
+  bottom: 85%;
+  width: 39%;
+  margin: 0;
+  padding: 1.1cqw 1.7cqw;
+  border: 2px solid var(--ink);
+  border-radius: 1.6cqw;
+  background: white;
+  color: var(--ink);
+  font: italic 2.05cqw / 1.25 var(--font-heading);
+  pointer-events: none;
+}
+
+.speech::after {
+  content: "";
+  position: absolute;
+  top: 100%;
+  left: 46%;
+  width: 1.6cqw;
+  aspect-ratio: 1;
+  border: solid var(--ink);
+  border-width: 0 2px 2px 0;
+  background: white;
+  transform: translateY(-42%) rotate(45deg);
+}
+
+.speech strong { color: var(--alarm); }

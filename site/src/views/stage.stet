@@ -1,8 +1,12 @@
 // The picture of the bank, with the children in the middle of it.
 import ../game
-import ./clothes { Disguise, Shadow }
+import ../rules/remarks { remark_on }
+import ../rules/verdict { one_star, three_stars }
+import ./bank { Counter, Hall, Props, counter_x }
+import ./banker { Banker, Manner }
+import ./clothes { Disguise, Lining, Shadow }
 import ./kids { Kids }
-import ./paths
+import ./marks { DottedLine, Lumps, Ruler }
 
 // The part of the room that shows, in centimeters.
 pub const left = -118.0
@@ -10,22 +14,54 @@ pub const top = 226.0
 pub const width = 308.0
 pub const height = 240.0
 
-pub view Stage() {
-  live bodies = [game.skeleton.bottom, game.skeleton.middle, game.skeleton.top]
+live manner = if game.gap <= three_stars {
+  Manner.satisfied
+} else if game.gap <= one_star {
+  Manner.doubtful
+} else {
+  Manner.suspicious
+}
 
+live gaze = ((game.finding?.difference.gap().stray.point().y else 170.0) - 140.0) / 100.0
+
+pub view Stage() {
   <div class="stage">
-    <svg viewBox="{left} {-top} {width} {height}" role="img" aria-label="The bank">
-      <g transform="scale(1 -1)">
-        <g class="wanted"><Shadow pieces={game.figure.silhouette.pieces}/></g>
-        <g class="lining"><Shadow pieces={game.silhouette.pieces}/></g>
-        <Kids bodies={@bodies} mood={:calm}/>
-        <Disguise outfit={game.outfit} skeleton={game.skeleton} mood={:calm} is_closed={false}/>
-        <DottedLine/>
-      </g>
-    </svg>
+    <div class="frame">
+      <svg viewBox="{left} {-top} {width} {height}" role="img" aria-label="The bank">
+        <g transform="scale(1 -1)">
+          <Hall/>
+          <g transform="translate({counter_x(game.scene)} 0)">
+            <Banker scene={game.scene} manner={@manner} gaze={@gaze.clamp(-1.0, 1.0)}/>
+            <Counter scene={game.scene}/>
+          </g>
+          <Props scene={game.scene}/>
+          <Applicant/>
+        </g>
+      </svg>
+    </div>
+    <Speech/>
   </div>
 }
 
-view DottedLine() {
-  <path class="dotted" d={paths.dots(game.figure.silhouette.edge.map(each => each.dot.point()))}/>
+view Applicant() {
+  live bodies = [game.skeleton.bottom, game.skeleton.middle, game.skeleton.top]
+
+  <g class="wanted"><Shadow pieces={game.figure.silhouette.pieces}/></g>
+  <Lining pieces={game.silhouette.pieces}/>
+  <Lumps/>
+  <Kids bodies={@bodies} mood={:calm}/>
+  <Disguise outfit={game.outfit} skeleton={game.skeleton} mood={:calm} is_closed={false}/>
+  <DottedLine/>
+  if game.finding is some(finding) { <Ruler finding={finding}/> }
+}
+
+view Speech() {
+  <p class="speech" role="status" aria-label="Mr. Farthing says">
+    if game.finding is some(finding) {
+      remark = remark_on(finding)
+      "{remark.opening} "
+      <strong>{remark.place.name}</strong>
+      {remark.closing}
+    }
+  </p>
 }
