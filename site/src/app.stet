@@ -1,8 +1,16 @@
+import widgets/shortcuts
+import ./commands
+import ./views/form { Form }
 import ./views/stage { Stage }
 
 view Page() {
-  <div class="page light">
+  var listener = shortcuts.Listener()
+
+  <div
+    class="page light"
+    on.keydown={if @listener.press(event, commands.keys) is some(order) { commands.run(order) }}
+  >
     <header><h1>"Three Children, One Coat"</h1></header>
-    <main><Stage/></main>
+    <main><Stage/><Form/></main>
   </div>
 }

@@ -1,5 +1,5 @@
 // Steps and questions that the page tests share.
-import test_tabs { BrowserTab, css }
+import test_tabs { BrowserTab, css, role }
 import ./rules/vector { Vector, at }
 
 // The corners of a path that's drawn on the stage.
@@ -9,3 +9,26 @@ pub fn points_of(tab: BrowserTab, selector: Str) -> List<Vector> {
     path.replace("M", " ").replace("L", " ").words().list().filter_map(word => word.to_float())
   List.filled_by(numbers.size / 2, index => at(numbers[2 * index], numbers[2 * index + 1]))
 }
+
+// The stage's own coordinates have y pointing down.
+pub fn point_at(tab: BrowserTab, point: Vector) {
+  tab.point_at(role(:img, "The bank"), point.x, -point.y)
+}
+
+pub fn pull(tab: BrowserTab, from: Vector, to: Vector) {
+  point_at(tab, from)
+  tab.pointer_down()
+  point_at(tab, to)
+  tab.pointer_up()
+}
+
+// Where Otis's near hand starts, and where it's drawn now.
+pub const waving = at(46.3, 136.0)
+
+pub fn otis_hand(tab: BrowserTab) -> Vector {
+  points_of(tab, ".near-arm.child-otis .arm .paint")[2]
+}
+
+pub fn is_waving(tab: BrowserTab) -> Bool { otis_hand(tab).distance_to(waving) < 0.01 }
+
+pub fn speech(tab: BrowserTab) -> Text { tab.texts(css(".speech")).join("") }

@@ -1,12 +1,21 @@
 // The scene that's being played, and the stack as the player has it.
+import extra/undo
+import ./rules/balance { Balance }
 import ./rules/disguise
 import ./rules/inspection { Figure }
 import ./rules/scenes { Scene }
 import ./rules/silhouette { Silhouette }
 import ./rules/skeleton { Skeleton }
+import ./rules/stack { Stack }
 
 pub var scene = Scene.queue
 pub var stack = Scene.queue.opening()
+
+// Only stacks that stood are kept, so Undo always goes back to safety.
+var history = undo.History<Stack>.new()
+
+// The stack as it was when a drag began, which makes the whole drag one step to undo.
+var before_gesture: Stack? = none
 
 pub live skeleton = Skeleton(@stack)
 pub live outfit = disguise.dress(@stack)
@@ -14,3 +23,32 @@ pub live silhouette = Silhouette(@outfit)
 pub live figure = Figure(@scene.posture())
 pub live finding = inspection.inspect(@silhouette, @figure)
 pub live gap = @finding?.centimeters() else 0
+pub live balance = Balance(@skeleton, @scene.chair())
+pub live can_undo = @history.can_undo()
+
+// Shows a stack as part of a gesture that's still going on.
+pub fn preview(next: Stack) {
+  if @before_gesture is none { @before_gesture = @stack }
+  @stack = next
+}
+
+pub fn finish_gesture() {
+  before = @before_gesture.take() else return
+  stood = Balance(Skeleton(before), @scene.chair()).is_steady()
+  if stood and before != @stack { @history.record(before) }
+}
+
+pub fn cancel_gesture() {
+  if @before_gesture.take() is some(before) { @stack = before }
+}
+
+pub fn change(next: Stack) {
+  finish_gesture()
+  preview(next)
+  finish_gesture()
+}
+
+pub fn step_back() {
+  finish_gesture()
+  @history.undo(edit @stack)
+}

@@ -1,6 +1,8 @@
 .stage { position: relative; container-type: inline-size; }
 .frame { overflow: hidden; border-radius: 10px; }
-svg { display: block; width: 100%; user-select: none; -webkit-user-select: none; }
+svg { display: block; width: 100%; user-select: none; -webkit-user-select: none; touch-action: none; }
+svg.pointing { cursor: grab; }
+svg.dragging { cursor: grabbing; }
 .wanted { fill: #b9cdea; opacity: 0.85; }
 
 /* The bubble grows upward, so that its tail stays at the banker's head. */

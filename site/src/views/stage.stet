@@ -1,5 +1,8 @@
 // The picture of the bank, with the children in the middle of it.
+import ../dragging
 import ../game
+import ../rules/vector { Vector, at }
+import ./grips { Grips }
 import ../rules/remarks { remark_on }
 import ../rules/verdict { one_star, three_stars }
 import ./bank { Counter, Hall, Props, counter_x }
@@ -24,10 +27,26 @@ live manner = if game.gap <= three_stars {
 
 live gaze = ((game.finding?.difference.gap().stray.point().y else 170.0) - 140.0) / 100.0
 
+fn in_room(event: PointerEvent) -> Vector {
+  scale = width / event.width
+  at(left + event.x * scale, top - event.y * scale)
+}
+
 pub view Stage() {
   <div class="stage">
     <div class="frame">
-      <svg viewBox="{left} {-top} {width} {height}" role="img" aria-label="The bank">
+      <svg
+        viewBox="{left} {-top} {width} {height}"
+        role="img"
+        aria-label="The bank"
+        class.pointing={dragging.lit is not none}
+        class.dragging={dragging.is_dragging}
+        on.pointerdown={dragging.press(event, in_room(event))}
+        on.pointermove={dragging.move(event, in_room(event))}
+        on.pointerup={dragging.release(event)}
+        on.pointercancel={dragging.interrupt(event)}
+        on.pointerleave={dragging.leave()}
+      >
         <g transform="scale(1 -1)">
           <Hall/>
           <g transform="translate({counter_x(game.scene)} 0)">
@@ -53,6 +72,7 @@ view Applicant() {
   <Disguise outfit={game.outfit} skeleton={game.skeleton} mood={:calm} is_closed={false}/>
   <DottedLine/>
   if game.finding is some(finding) { <Ruler finding={finding}/> }
+  <Grips/>
 }
 
 view Speech() {
