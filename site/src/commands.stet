@@ -3,6 +3,9 @@
 import widgets/shortcuts { Command }
 import ./dragging
 import ./game
+import ./rules/children { Child }
+import ./rules/pose { Joint, Side }
+import ./rules/stack { Tier }
 
 pub type Order = undo | start_over | let_go
 
@@ -18,4 +21,25 @@ pub fn run(order: Order) {
     :start_over => game.change(game.scene.opening())
     :let_go => {}
   }
+}
+
+pub fn seat(child: Child, tier: Tier) {
+  dragging.cancel()
+  var next = game.stack
+  next.seat(child, tier)
+  game.change(next)
+}
+
+pub fn give_sleeve(sleeve: Side, child: Child) {
+  dragging.cancel()
+  var next = game.stack
+  next.put_in_sleeve(sleeve, child)
+  game.change(next)
+}
+
+pub fn slide(tier: Tier, joint: Joint, degrees: Int) {
+  dragging.cancel()
+  var next = game.stack
+  if joint == :lean { next.lean(tier, degrees) } else { next.turn(tier, joint, degrees) }
+  game.preview(next)
 }

@@ -27,7 +27,7 @@ pub live balance = Balance(@skeleton, @scene.chair())
 pub live can_undo = @history.can_undo()
 
 // Shows a stack as part of a gesture that's still going on.
-pub fn preview(next: Stack) {
+pub fn preview(take next: Stack) {
   if @before_gesture is none { @before_gesture = @stack }
   @stack = next
 }
@@ -42,7 +42,7 @@ pub fn cancel_gesture() {
   if @before_gesture.take() is some(before) { @stack = before }
 }
 
-pub fn change(next: Stack) {
+pub fn change(take next: Stack) {
   finish_gesture()
   preview(next)
   finish_gesture()

@@ -28,7 +28,7 @@ test "a foot in the air holds nothing up" {
 test "Pip can't hold a lean that Otis can" {
   var stack = Stack(top: Pose(lean: 50, near_leg: (100, 0)))
   expect balance_of(stack).top.is_held()
-  stack.swap(:middle, :top)
+  stack.seat(:otis, :top)
   expect not balance_of(stack).top.is_held() and not balance_of(stack).is_steady()
   expect balance_of(stack).shakiest().tier == :top
 }

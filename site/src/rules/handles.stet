@@ -72,26 +72,17 @@ pub fn pulled(take stack: Stack, handle: Handle, target: Vector) -> Stack {
   stack
 }
 
-// The child bends at the hips, so the legs stay where they were for as long as they can.
-fn leaning(take stack: Stack, tier: Tier, degrees: Int) -> Stack {
-  before = stack.pose(tier)
-  stack.turn(tier, :lean, degrees)
-  for side in Side.all {
-    stack.turn(tier, side.hip(), before.angle(side.hip()) + degrees - before.angle(:lean))
-  }
-
-  stack
-}
-
-// Once the legs have to follow, the hips move too. No formula covers that, so this tries each
-// angle.
+// Once the legs have to follow a lean, the hips move too. No formula covers that, so this tries
+// every angle.
 fn lean(edit stack: Stack, tier: Tier, target: Vector) {
-  tries = List.filled_by(
-    Joint.lean.high - Joint.lean.low + 1,
-    step => leaning(stack, tier, Joint.lean.low + step),
-  )
-  stack = tries.min_by(each => Skeleton(each).body(tier).head.distance_to(target))
-    else panic("a lean has a range")
+  start = stack
+  var least = F64.infinity()
+  for degrees in Joint.lean.low..=Joint.lean.high {
+    var leaning = start
+    leaning.lean(tier, degrees)
+    miss = Skeleton(leaning).body(tier).head.distance_to(target)
+    if miss < least { (stack, least) = (leaning, miss) }
+  }
 }
 
 // Points a limb's upper bone along an offset.

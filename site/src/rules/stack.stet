@@ -24,6 +24,12 @@ pub fn Stack.new(bottom: Pose = Pose(), middle: Pose = Pose(), top: Pose = Pose(
 pub fn Stack.child(self, tier: Tier) -> Child { @order[Int(tier)] }
 pub fn Stack.pose(self, tier: Tier) -> Pose { @poses[Int(tier)] }
 
+pub fn Stack.tier_of(self, child: Child) -> Tier {
+  claim @child(result) == child
+
+  if @order[0] == child { :bottom } else if @order[1] == child { :middle } else { :top }
+}
+
 pub fn Stack.wearer(self, sleeve: Side) -> Child {
   if sleeve == :near { @near_sleeve } else { @far_sleeve }
 }
@@ -47,14 +53,29 @@ pub fn Stack.put_in_sleeve(edit self, sleeve: Side, child: Child) {
   if sleeve == :near { @near_sleeve = child } else { @far_sleeve = child }
 }
 
-// Two children trade places, and each takes up the pose that the other had.
-pub fn Stack.swap(edit self, first: Tier, second: Tier) {
-  claim @child(first) == old @child(second) and @child(second) == old @child(first)
-  claim @poses == old @poses
+// Moves a child to a tier, and the other two shuffle along. The poses stay with the tiers, so the
+// stack keeps roughly its shape.
+pub fn Stack.seat(edit self, child: Child, tier: Tier) {
+  claim @child(tier) == child
+  claim @poses == old @poses and @near_sleeve == old @near_sleeve and @far_sleeve == old @far_sleeve
 
-  @order.swap(Int(first), Int(second))
+  (from, to) = (Int(@tier_of(child)), Int(tier))
+  if (from - to).abs() == 2 {
+    @order.swap(from, 1)
+    @order.swap(1, to)
+  } else {
+    @order.swap(from, to)
+  }
 }
 
 pub fn Stack.turn(edit self, tier: Tier, joint: Joint, degrees: Int) {
   @poses[Int(tier)].turn(joint, degrees)
+}
+
+// A child leans by bending at the hips, so the legs stay where they were for as long as they can.
+pub fn Stack.lean(edit self, tier: Tier, degrees: Int) {
+  before = @pose(tier)
+  @turn(tier, :lean, degrees)
+  change = @pose(tier).angle(:lean) - before.angle(:lean)
+  for side in Side.all { @turn(tier, side.hip(), before.angle(side.hip()) + change) }
 }

@@ -3,6 +3,7 @@ import icons { Icon }
 import ../commands
 import ../game
 import ../rules/scenes { Scene }
+import ./crew { Crew }
 
 pub view Form() {
   <section class="form" aria-label="Application form">
@@ -11,6 +12,7 @@ pub view Form() {
       <h2>{game.scene.title}</h2>
       <p class="request">{game.scene.request}</p>
     </hgroup>
+    <Crew/>
     <div class="tools">
       <button class="ghost small" disabled={not game.can_undo} on.click={commands.run(:undo)}>
         <Icon name={icons.undo_2}/>"Undo"
