@@ -7,5 +7,5 @@
 }
 
 header { display: flex; flex-wrap: wrap; align-items: center; gap: 0.5rem 1.25rem; min-height: 4.5rem; }
-h1 { color: var(--paper); font-size: 1.75rem; }
+h1 { margin: 0; color: var(--paper); font-size: 1.75rem; }
 main { display: grid; grid-template-columns: minmax(0, 1fr) 22.5rem; gap: 1rem; align-items: start; }

@@ -5,9 +5,10 @@ import ./dragging
 import ./game
 import ./rules/children { Child }
 import ./rules/pose { Joint, Side }
+import ./rules/scenes { Scene }
 import ./rules/stack { Tier }
 
-pub type Order = undo | start_over | let_go
+pub type Order = undo | start_over | face_banker | let_go
 
 pub live keys = [
   Command { id: Order.undo, label: "Undo", keys: "mod+z" },
@@ -19,8 +20,14 @@ pub fn run(order: Order) {
   match order {
     :undo => game.step_back()
     :start_over => game.change(game.scene.opening())
+    :face_banker => game.face_banker()
     :let_go => {}
   }
+}
+
+pub fn open(scene: Scene) {
+  dragging.cancel()
+  game.open(scene)
 }
 
 pub fn seat(child: Child, tier: Tier) {

@@ -22,8 +22,9 @@ pub live is_dragging = @grip is not none
 pub live lit: Handle? = if @grip is some(held) { held.handle } else { @hovered }
 
 pub fn press(event: PointerEvent, point: Vector) {
-  if event.button != 0 or @grip is not none { return }
+  if event.button != 0 or @grip is not none or game.has_fallen { return }
 
+  game.resume()
   reach = if event.touch { finger_reach } else { mouse_reach }
   handle = handles.nearest(game.skeleton, point, reach) else return
   game.finish_gesture()

@@ -1,5 +1,9 @@
 // Steps and questions that the page tests share.
 import test_tabs { BrowserTab, css, role }
+import ./rules/handles { Handle }
+import ./rules/scenes { Scene }
+import ./rules/skeleton { Skeleton }
+import ./rules/solutions { moves }
 import ./rules/vector { Vector, at }
 
 // The corners of a path that's drawn on the stage.
@@ -32,3 +36,24 @@ pub fn otis_hand(tab: BrowserTab) -> Vector {
 pub fn is_waving(tab: BrowserTab) -> Bool { otis_hand(tab).distance_to(waving) < 0.01 }
 
 pub fn speech(tab: BrowserTab) -> Text { tab.texts(css(".speech")).join("") }
+
+pub fn stamp(tab: BrowserTab) -> List<Text> { tab.texts(css(".stamp")) }
+
+// Makes the moves that win a scene, from its opening pose, with the pointer and the controls.
+pub fn solve(tab: BrowserTab, scene: Scene) {
+  var stack = scene.opening()
+  for move in moves(scene) {
+    match move {
+      :pull(tier, part, x, y) =>
+        pull(tab, Handle { tier, part }.position(Skeleton(stack)), at(x, y))
+      :sleeve(side, child) => tab.click("{child.title} in the {side.name} sleeve")
+      :seat(child, tier) => {
+        tab.press_in(css(".seating li:has(.child-{child.name}) button"), "space")
+        for _ in Int(stack.tier_of(child))..Int(tier) { tab.press("up") }
+        tab.press("space")
+      }
+    }
+
+    stack = move.made_on(stack)
+  }
+}

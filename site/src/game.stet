@@ -7,9 +7,16 @@ import ./rules/scenes { Scene }
 import ./rules/silhouette { Silhouette }
 import ./rules/skeleton { Skeleton }
 import ./rules/stack { Stack }
+import ./rules/verdict { Verdict, judge }
 
 pub var scene = Scene.queue
 pub var stack = Scene.queue.opening()
+
+// This is none while the player is posing the children, and any change to them takes it back.
+pub var ruling: Verdict? = none
+
+// The pose that each scene was left in.
+var drafts = Map<Scene, Stack>()
 
 // Only stacks that stood are kept, so Undo always goes back to safety.
 var history = undo.History<Stack>.new()
@@ -24,12 +31,15 @@ pub live figure = Figure(@scene.posture())
 pub live finding = inspection.inspect(@silhouette, @figure)
 pub live gap = @finding?.centimeters() else 0
 pub live balance = Balance(@skeleton, @scene.chair())
+pub live prospect = judge(@balance.is_steady(), @gap)
+pub live has_fallen = @ruling is some(:tumbled)
 pub live can_undo = @history.can_undo()
 
 // Shows a stack as part of a gesture that's still going on.
 pub fn preview(take next: Stack) {
   if @before_gesture is none { @before_gesture = @stack }
   @stack = next
+  resume()
 }
 
 pub fn finish_gesture() {
@@ -51,4 +61,24 @@ pub fn change(take next: Stack) {
 pub fn step_back() {
   finish_gesture()
   @history.undo(edit @stack)
+  resume()
+}
+
+pub fn face_banker() {
+  finish_gesture()
+  @ruling = @prospect
+}
+
+pub fn resume() { @ruling = none }
+
+pub fn open(next: Scene) {
+  if next == @scene { return }
+
+  finish_gesture()
+  if not @balance.is_steady() { step_back() }
+  @drafts[@scene] = @stack
+  @scene = next
+  @stack = @drafts.get(next) else next.opening()
+  @history.clear()
+  resume()
 }

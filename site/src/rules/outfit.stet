@@ -29,10 +29,10 @@ pub fn Outfit.pieces(self) -> List<Piece> {
   pieces: List<(Garment, Shape)> = [
     (:glove, @far_sleeve.glove),
     (:sleeve, @far_sleeve.cloth),
-    (:shoe, @far_trouser.shoe),
     (:trouser, @far_trouser.cloth),
-    (:shoe, @near_trouser.shoe),
+    (:shoe, @far_trouser.shoe),
     (:trouser, @near_trouser.cloth),
+    (:shoe, @near_trouser.shoe),
     (:head, @head),
     (:coat, @coat),
     (:hat, @hat),

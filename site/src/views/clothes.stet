@@ -49,7 +49,7 @@ view Trimmings(skeleton: Skeleton) {
   live top = skeleton.top
 
   <g class="trimmings" clip-path="url(#coat-edge)">
-    <g transform={paths.placed(@middle.hips.toward(@middle.shoulders, 0.5), @middle.lean)}>
+    <g transform={paths.placed(@middle.hips.toward(@middle.shoulders, 0.62), @middle.lean)}>
       <path class="belt" d="M-60 -2.6 H60 V2.6 H-60 Z"/>
       <rect class="buckle" x="11" y="-3.4" width="6" height="6.8" rx="1"/>
     </g>

@@ -19,7 +19,7 @@
 .who { display: grid; line-height: 1.15; }
 .who b { color: var(--shorts); }
 .who small { color: #76623c; }
-.sleeve { display: grid; place-content: center; height: 2.4rem; cursor: pointer; }
+.sleeve { display: flex; align-items: center; justify-content: center; height: 2.4rem; cursor: pointer; }
 
 .sliders { display: grid; grid-template-columns: 1fr 1fr; gap: 0.1rem 1rem; }
 .sliders label { gap: 0; font-size: 0.75rem; font-weight: 400; line-height: 1.1; }

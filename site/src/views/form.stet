@@ -4,6 +4,7 @@ import ../commands
 import ../game
 import ../rules/scenes { Scene }
 import ./crew { Crew }
+import ./report { Report }
 
 pub view Form() {
   <section class="form" aria-label="Application form">
@@ -12,7 +13,9 @@ pub view Form() {
       <h2>{game.scene.title}</h2>
       <p class="request">{game.scene.request}</p>
     </hgroup>
+    <Report/>
     <Crew/>
+    <MainButton/>
     <div class="tools">
       <button class="ghost small" disabled={not game.can_undo} on.click={commands.run(:undo)}>
         <Icon name={icons.undo_2}/>"Undo"
@@ -22,4 +25,26 @@ pub view Form() {
       </button>
     </div>
   </section>
+}
+
+// This stays one button whatever it says, so that it keeps the focus.
+view MainButton() {
+  fn go_on() {
+    match game.ruling {
+      none => commands.run(:face_banker)
+      some(:approved(_)) => commands.open(game.scene.next() else Scene.queue)
+      some(:refused) => game.resume()
+      some(:tumbled) => commands.run(:undo)
+    }
+  }
+
+  // The second half of a double click would dismiss the verdict before anyone had seen it.
+  <button class="primary main" on.click={if event.click_count < 2 { go_on() }}>
+    match game.ruling {
+      none => "Face the banker"
+      some(:approved(_)) => "Next scene"
+      some(:refused) => "Try again"
+      some(:tumbled) => "Climb back up"
+    }
+  </button>
 }

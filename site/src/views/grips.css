@@ -1,5 +1,6 @@
 .grip { fill: white; stroke: var(--shorts); stroke-width: 0.9; }
-.arrows { fill: none; stroke: var(--shorts); stroke-width: 0.7; stroke-linecap: round; }
+.knob { fill: var(--shorts); stroke: white; stroke-width: 0.6; }
+.arrows { fill: none; stroke: white; stroke-width: 0.7; stroke-linecap: round; }
 .glow { fill: none; stroke: white; stroke-width: 2.6; }
 .ring { fill: none; stroke: var(--ink); stroke-width: 0.9; }
 

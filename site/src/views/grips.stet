@@ -12,8 +12,8 @@ pub view Grips() {
       transform={paths.placed(handle.position(game.skeleton))}
     >
       if handle.part == :head {
-        <rect class="grip" x="-6.4" y="-2.2" width="7.8" height="4.4" rx="2.2"/>
-        <path class="arrows" d="M-3.6 1.1 l-1.2 -1.1 l1.2 -1.1 M-1.4 1.1 l1.2 -1.1 l-1.2 -1.1"/>
+        <circle class="knob" cx="-5" cy="-1" r="3"/>
+        <path class="arrows" d="M-5.8 0.1 l-1.1 -1.1 l1.1 -1.1 M-4.2 0.1 l1.1 -1.1 l-1.1 -1.1"/>
       } else {
         <circle class="grip" r="1.9"/>
       }

@@ -10,6 +10,7 @@ import ./banker { Banker, Manner }
 import ./clothes { Disguise, Lining, Shadow }
 import ./kids { Kids }
 import ./marks { DottedLine, Lumps, Ruler }
+import ./stamp { Stamp }
 
 // The part of the room that shows, in centimeters.
 pub const left = -118.0
@@ -39,7 +40,7 @@ pub view Stage() {
         viewBox="{left} {-top} {width} {height}"
         role="img"
         aria-label="The bank"
-        class.pointing={dragging.lit is not none}
+        class.pointing={dragging.lit is not none and not game.has_fallen}
         class.dragging={dragging.is_dragging}
         on.pointerdown={dragging.press(event, in_room(event))}
         on.pointermove={dragging.move(event, in_room(event))}
@@ -59,20 +60,26 @@ pub view Stage() {
       </svg>
     </div>
     <Speech/>
+    if game.ruling is some(verdict) { <Stamp verdict={verdict}/> }
   </div>
 }
 
 view Applicant() {
   live bodies = [game.skeleton.bottom, game.skeleton.middle, game.skeleton.top]
+  live is_posing = game.ruling is none
 
-  <g class="wanted"><Shadow pieces={game.figure.silhouette.pieces}/></g>
+  if @is_posing {
+    <g class="wanted"><Shadow pieces={game.figure.silhouette.pieces}/></g>
+  }
   <Lining pieces={game.silhouette.pieces}/>
-  <Lumps/>
+  if @is_posing { <Lumps/> }
   <Kids bodies={@bodies} mood={:calm}/>
-  <Disguise outfit={game.outfit} skeleton={game.skeleton} mood={:calm} is_closed={false}/>
-  <DottedLine/>
-  if game.finding is some(finding) { <Ruler finding={finding}/> }
-  <Grips/>
+  <Disguise outfit={game.outfit} skeleton={game.skeleton} mood={:calm} is_closed={not @is_posing}/>
+  if game.ruling is not some(:approved(_)) {
+    <DottedLine/>
+    if game.finding is some(finding) { <Ruler finding={finding}/> }
+  }
+  if @is_posing { <Grips/> }
 }
 
 view Speech() {

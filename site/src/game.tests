@@ -1,0 +1,74 @@
+import test_tabs { css, open_tab }
+import ./driver { is_waving, pull, solve, speech, stamp, waving }
+import ./rules/vector { at }
+
+with test_tabs
+
+test "a lumpy coat is refused, and the player can go back under it" {
+  tab = open_tab("/")
+  expect tab.texts(css(".gap b")) == ["28 cm"] and tab.count(css(".reached")) == 0
+  tab.click("Face the banker")
+  expect stamp(tab) == ["Irregular"] and tab.count(css(".disguise.closed")) == 1
+  expect speech(tab) == "I believe your stomach just waved at me, sir."
+  tab.click("Try again")
+  expect stamp(tab).is_empty() and tab.count(css(".disguise.closed")) == 0 and is_waving(tab)
+}
+
+test "the gauge, the stamp and the remark agree about a pose that only just passes" {
+  tab = open_tab("/")
+  solve(tab, :queue)
+
+  // Otis's hand ends up 25 cm from the middle of the paunch, which leaves it 10 cm proud.
+  pull(tab, at(-1.0, 88.0), at(29.0, 131.0))
+  expect tab.texts(css(".gap b")) == ["10 cm"]
+  expect tab.texts(css(".reached")) == ["★☆☆ ≤ 12 cm"]
+  tab.click("Face the banker")
+  expect stamp(tab) == ["Adult ★☆☆"]
+  expect speech(tab).starts_with("A little full about your stomach.")
+}
+
+test "a change after the verdict takes the stamp away" {
+  tab = open_tab("/")
+  solve(tab, :queue)
+  tab.click("Face the banker")
+  expect stamp(tab) == ["Adult ★★★"]
+  tab.click(each("Undo", "Start over", "Maud in the far sleeve"))
+  expect stamp(tab).is_empty() and tab.is_visible("Face the banker")
+}
+
+test "a double click doesn't skip the verdict" {
+  tab = open_tab("/")
+  tab.double_click("Face the banker")
+  expect stamp(tab) == ["Irregular"]
+}
+
+test "each scene keeps its pose, and Undo doesn't reach into another" {
+  tab = open_tab("/")
+  pull(tab, waving, at(4.0, 90.0))
+  tucked = speech(tab)
+  tab.click("The bow")
+  expect tab.texts(css("h2")) == ["The bow"] and tab.is_visible("Scene 3 of 7")
+  expect tab.is_disabled("Undo") and speech(tab) != tucked
+  tab.click("The queue")
+  expect speech(tab) == tucked
+}
+
+test "the small silhouettes are the coat's and the adult's" {
+  tab = open_tab("/")
+  tab.click("The chair")
+  coat = tab.attribute(css(".cloth-coat"), "d")
+  expect tab.attribute(css(".seen path:nth-child(8)"), "d") == coat
+  expect tab.attribute(css(".expected path:nth-child(8)"), "d")
+    == tab.attribute(css(".wanted path:nth-child(8)"), "d")
+}
+
+test "the same pose gives the same coat, whichever figure is asked for" {
+  tab = open_tab("/")
+
+  // These two scenes open with the same pose.
+  tab.click("The bow")
+  (coat, wanted) = (tab.attribute(css(".cloth-coat"), "d"), tab.attribute(css(".dotted"), "d"))
+  tab.click("The chair")
+  expect tab.attribute(css(".cloth-coat"), "d") == coat
+  expect tab.attribute(css(".dotted"), "d") != wanted
+}

@@ -1,0 +1,20 @@
+nav { display: flex; flex: 1; justify-content: end; gap: 0.25rem; }
+
+button {
+  display: grid;
+  flex: 0 1 5.6rem;
+  justify-items: center;
+  gap: 0;
+  padding: 0.3rem 0.4rem;
+  border-radius: 6px;
+  background: #ffffff12;
+  color: var(--brass);
+  font-size: 0.8rem;
+  line-height: 1.25;
+}
+
+button:hover { background: #ffffff2a; }
+button:focus-visible { outline: 2px solid var(--brass); }
+.name { color: var(--paper); font-weight: 600; text-transform: capitalize; }
+button[aria-current="step"] { background: var(--paper); color: #8a6410; }
+button[aria-current="step"] .name { color: var(--ink); }

@@ -1,0 +1,51 @@
+// The two silhouettes side by side, and how many stars the gap between them is worth.
+import ../game
+import ../rules/outfit { Piece }
+import ../rules/verdict { one_star, three_stars, two_stars }
+import ./clothes { Shadow }
+
+pub view Report() {
+  <div class="report">
+    <figure class="expected">
+      <Portrait pieces={game.figure.silhouette.pieces} label="The adult’s silhouette"/>
+      <figcaption>"He expects"</figcaption>
+    </figure>
+    <figure class="seen">
+      if game.has_fallen {
+        <p class="nobody">"Three children"</p>
+      } else {
+        <Portrait pieces={game.silhouette.pieces} label="Your silhouette"/>
+      }
+      <figcaption>"He sees"</figcaption>
+    </figure>
+    <div class="gauge">
+      <p class="gap">
+        "Widest gap "
+        <b>
+          if game.has_fallen { "–" } else { "{game.gap} cm" }
+        </b>
+      </p>
+      <ul>
+        for index, limit in [one_star, two_stars, three_stars] key index {
+          <li class.reached={game.prospect.stars() > index}>
+            <StarRow count={index + 1}/>
+            "≤ {limit} cm"
+          </li>
+        }
+      </ul>
+    </div>
+  </div>
+}
+
+pub view Portrait(pieces: [Piece], label: Str) {
+  <svg class="portrait" viewBox="-95 -222 190 226" role="img" aria-label={label}>
+    <g transform="scale(1 -1)"><Shadow pieces={pieces}/></g>
+  </svg>
+}
+
+pub view StarRow(count: Int) {
+  <span class="stars" role="img" aria-label={count.with_noun("star", "stars")}>
+    {"★".repeat(count)}
+    <span class="unearned">{"☆".repeat(3 - count)}</span>
+  </span>
+}
