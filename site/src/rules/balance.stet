@@ -6,8 +6,8 @@ import ./stack { Tier }
 import ./vector { Vector }
 
 // How far Father's shoes reach behind the ankle and in front of it.
-const heel = 13.0
-const toe = 21.0
+const heel = 9.0
+const toe = 17.0
 
 // A foot that's this close to the floor can take weight on tiptoe.
 const tiptoe = 6.0

@@ -11,7 +11,7 @@ test "a straight stack stands, with its weight where a sum by hand puts it" {
   // Otis is 2 cm behind Maud, Pip is 4 cm behind, and the two ducked heads are 10.72 cm forward.
   by_hand = (27.0 * -2.0 + 17.0 * -4.0 + (36.0 + 27.0) * 0.12 * 10.72) / 80.0
   expect balance.bottom.center.x.is_near(by_hand, 0.01)
-  expect balance.bottom.support == Span { left: -13.0, right: 21.0 }
+  expect balance.bottom.support == Span { left: -9.0, right: 17.0 }
 }
 
 test "leaning far forward tips the stack over its toes, unless a foot steps out" {
@@ -22,7 +22,7 @@ test "leaning far forward tips the stack over its toes, unless a foot steps out"
 }
 
 test "a foot in the air holds nothing up" {
-  expect balance_of(Stack(bottom: Pose(far_leg: (60, 0)))).bottom.support.right == 21.0
+  expect balance_of(Stack(bottom: Pose(far_leg: (60, 0)))).bottom.support.right == 17.0
 }
 
 test "Pip can't hold a lean that Otis can" {

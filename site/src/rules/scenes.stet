@@ -23,7 +23,7 @@ pub table Scene.hint(self) -> Str {
   :bow       => "Drag Maud’s bottom back first. Then lean Otis by his head, and Pip further still."
   :sit       => "Maud is the lap. Drag her head back, all the way down to the chair, in one go."
   :oath      => "Otis has the longest arms, so put him on top with the near sleeve. Pip takes the book."
-  :pen       => "Put Otis on top with the near sleeve. Kick Maud’s far foot back, then lean everyone."
+  :pen       => "Put Otis on top with the near sleeve. Lean everyone, and kick Maud’s far foot back for balance."
   :exit      => "Drag Maud’s far foot ahead, then her bottom between her feet. Otis takes the near sleeve."
 }
 

@@ -18,12 +18,59 @@ pub fn Move.made_on(self, take stack: Stack) -> Stack {
   stack
 }
 
-pub table moves(scene: Scene) -> List<Move> {
-  :queue     => [:pull(:middle, :hand(:near), -1.0, 88.0), :pull(:bottom, :hand(:far), -9.0, 57.0), :pull(:bottom, :elbow(:near), 1.0, 98.0)]
-  :handshake => [:sleeve(:near, :otis), :pull(:middle, :hand(:near), 51.0, 137.0), :pull(:top, :hand(:near), 26.0, 146.0), :pull(:top, :head, 8.0, 186.0), :pull(:bottom, :elbow(:near), 1.0, 59.0)]
-  :bow       => [:pull(:bottom, :hips, -9.0, 61.0), :pull(:bottom, :head, 5.0, 105.0), :pull(:middle, :head, 20.0, 132.0), :pull(:top, :head, 57.0, 156.0)]
-  :sit       => [:pull(:bottom, :head, -62.0, 64.0), :pull(:middle, :head, -50.0, 130.0), :pull(:bottom, :hips, -13.0, 57.0), :pull(:middle, :foot(:near), -44.0, 42.0), :pull(:bottom, :hand(:near), 0.0, 56.0)]
-  :oath      => [:seat(:otis, :top), :sleeve(:near, :otis), :pull(:top, :hand(:near), 34.0, 182.0), :pull(:middle, :hand(:far), 32.0, 135.0), :pull(:bottom, :hand(:near), 15.0, 79.0), :pull(:middle, :head, 18.0, 161.0)]
-  :pen       => [:seat(:otis, :top), :sleeve(:near, :otis), :pull(:bottom, :foot(:far), -51.0, 49.0), :pull(:bottom, :head, 26.0, 105.0), :pull(:middle, :head, 34.0, 129.0), :pull(:top, :head, 51.0, 173.0), :pull(:top, :hand(:near), 83.0, 134.0), :pull(:bottom, :elbow(:near), -6.0, 88.0), :pull(:bottom, :hips, -12.0, 57.0), :pull(:bottom, :foot(:far), -83.0, 25.0), :pull(:top, :knee(:near), 1.0, 88.0)]
-  :exit      => [:sleeve(:near, :otis), :pull(:bottom, :foot(:far), 31.0, 14.0), :pull(:bottom, :hips, 26.0, 64.0), :pull(:bottom, :foot(:far), 49.0, 8.0), :pull(:middle, :hand(:near), 63.0, 137.0), :pull(:middle, :foot(:near), 48.0, 65.0)]
+pub fn moves(scene: Scene) -> List<Move> {
+  match scene {
+    :queue => [
+      :pull(:middle, :hand(:near), -1.0, 88.0),
+      :pull(:bottom, :hand(:far), -9.0, 57.0),
+      :pull(:bottom, :elbow(:near), 1.0, 98.0),
+    ]
+    :handshake => [
+      :sleeve(:near, :otis),
+      :pull(:middle, :hand(:near), 51.0, 137.0),
+      :pull(:top, :hand(:near), 26.0, 146.0),
+      :pull(:top, :head, 8.0, 186.0),
+      :pull(:bottom, :elbow(:near), 1.0, 59.0),
+    ]
+    :bow => [
+      :pull(:bottom, :hips, -9.0, 61.0),
+      :pull(:bottom, :head, 5.0, 105.0),
+      :pull(:middle, :head, 20.0, 132.0),
+      :pull(:top, :head, 57.0, 156.0),
+    ]
+    :sit => [
+      :pull(:bottom, :head, -62.0, 64.0),
+      :pull(:middle, :head, -50.0, 130.0),
+      :pull(:bottom, :hips, -13.0, 57.0),
+      :pull(:middle, :foot(:near), -44.0, 42.0),
+      :pull(:bottom, :hand(:near), 0.0, 56.0),
+    ]
+    :oath => [
+      :seat(:otis, :top),
+      :sleeve(:near, :otis),
+      :pull(:top, :hand(:near), 34.0, 182.0),
+      :pull(:middle, :hand(:far), 32.0, 135.0),
+      :pull(:bottom, :hand(:near), 15.0, 79.0),
+      :pull(:middle, :head, 18.0, 161.0),
+    ]
+    :pen => [
+      :seat(:otis, :top),
+      :sleeve(:near, :otis),
+      :pull(:bottom, :hips, -10.0, 59.0),
+      :pull(:bottom, :head, 12.0, 97.0),
+      :pull(:middle, :head, 20.0, 121.0),
+      :pull(:bottom, :foot(:far), -67.0, 31.0),
+      :pull(:top, :head, 50.0, 188.0),
+      :pull(:top, :hand(:near), 70.0, 129.0),
+      :pull(:top, :knee(:near), 8.0, 117.0),
+    ]
+    :exit => [
+      :sleeve(:near, :otis),
+      :pull(:bottom, :foot(:far), 31.0, 14.0),
+      :pull(:bottom, :hips, 26.0, 64.0),
+      :pull(:bottom, :foot(:far), 49.0, 8.0),
+      :pull(:middle, :hand(:near), 63.0, 137.0),
+      :pull(:middle, :foot(:near), 48.0, 65.0),
+    ]
+  }
 }

@@ -1,6 +1,8 @@
 .crew { flex: 1; min-height: 14.6rem; }
 .crew :global([role="tabpanel"]) { padding: 0.5rem 0 0; }
 
+.crew[inert] { opacity: 0.45; }
+
 .legend {
   display: grid;
   grid-template-columns: 1fr 3.2rem 3.2rem;

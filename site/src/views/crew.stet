@@ -12,7 +12,7 @@ pub view Crew() {
   // This is none for the first tab, which is about the whole stack.
   var chosen: Child? = none
 
-  <div class="crew">
+  <div class="crew" inert={game.has_fallen}>
     <tabs.Tabs
       id="crew"
       aria-label="Controls"

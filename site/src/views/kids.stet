@@ -93,7 +93,7 @@ pub view Face(child: Child, mood: Mood) {
       <circle class="pupil" cx="5.8" cy="1" r="0.9"/>
       <ellipse class="pupil" cx="6.2" cy="-5.8" rx="1.3" ry="1.7"/>
     }
-    :dazed => <path class="pen" d="M4 2.8 l3 -3 m-3 0 l3 3 M3.6 -6 q1.2 1.2 2.4 0 t2.4 0"/>
+    :dazed => <path class="pen" d="M4 3 l3 -1.6 l-3 -1.6 M3.6 -6 q1.2 1.2 2.4 0 t2.4 0"/>
   }
   if child == :otis {
     <path class="pen" d="M2.2 1.4 a3.3 3.3 0 1 1 0 0.1 L-4 2.4"/>

@@ -3,7 +3,7 @@ figure { display: grid; grid-template-rows: 1fr auto; margin: 0; padding-top: 0.
 figcaption { margin: 0; padding-bottom: 0.15rem; color: #6a5630; font-size: 0.72rem; text-align: center; }
 .portrait { display: block; width: 100%; max-height: 7.2rem; fill: var(--ink); }
 .expected .portrait { fill: var(--request); }
-.nobody { align-self: center; font: italic 1rem / 1.2 var(--font-heading); text-align: center; }
+.nobody { align-self: center; padding: 0 0.9rem; font: italic 1rem / 1.2 var(--font-heading); text-align: center; }
 
 .gauge { display: grid; align-content: space-between; }
 .gap { color: #76623c; font-size: 0.72rem; }

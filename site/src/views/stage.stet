@@ -1,6 +1,9 @@
 // The picture of the bank, with the children in the middle of it.
 import ../dragging
+import ../falling
 import ../game
+import ./heap { Heap }
+import ./plumb { PlumbLines, footing }
 import ../rules/vector { Vector, at }
 import ./grips { Grips }
 import ../rules/remarks { remark_on }
@@ -8,7 +11,7 @@ import ../rules/verdict { one_star, three_stars }
 import ./bank { Counter, Hall, Props, counter_x }
 import ./banker { Banker, Manner }
 import ./clothes { Disguise, Lining, Shadow }
-import ./kids { Kids }
+import ./kids { Kids, Mood }
 import ./marks { DottedLine, Lumps, Ruler }
 import ./stamp { Stamp }
 
@@ -18,7 +21,9 @@ pub const top = 226.0
 pub const width = 308.0
 pub const height = 240.0
 
-live manner = if game.gap <= three_stars {
+live manner = if game.has_fallen {
+  Manner.astonished
+} else if game.gap <= three_stars {
   Manner.satisfied
 } else if game.gap <= one_star {
   Manner.doubtful
@@ -26,7 +31,14 @@ live manner = if game.gap <= three_stars {
   Manner.suspicious
 }
 
-live gaze = ((game.finding?.difference.gap().stray.point().y else 170.0) - 140.0) / 100.0
+// The banker watches the place that he's remarking on.
+live watched_height = if game.has_fallen {
+  0.0
+} else {
+  game.finding?.difference.gap().stray.point().y else 170.0
+}
+
+live gaze = ((@watched_height - 140.0) / 100.0).clamp(-1.0, 1.0)
 
 fn in_room(event: PointerEvent) -> Vector {
   scale = width / event.width
@@ -51,11 +63,11 @@ pub view Stage() {
         <g transform="scale(1 -1)">
           <Hall/>
           <g transform="translate({counter_x(game.scene)} 0)">
-            <Banker scene={game.scene} manner={@manner} gaze={@gaze.clamp(-1.0, 1.0)}/>
+            <Banker scene={game.scene} manner={@manner} gaze={@gaze}/>
             <Counter scene={game.scene}/>
           </g>
           <Props scene={game.scene}/>
-          <Applicant/>
+          if game.has_fallen { <Heap/> } else { <Applicant/> }
         </g>
       </svg>
     </div>
@@ -67,24 +79,38 @@ pub view Stage() {
 view Applicant() {
   live bodies = [game.skeleton.bottom, game.skeleton.middle, game.skeleton.top]
   live is_posing = game.ruling is none
+  live mood = if footing(game.balance.shakiest()) == :steady { Mood.calm } else { Mood.worried }
 
   if @is_posing {
     <g class="wanted"><Shadow pieces={game.figure.silhouette.pieces}/></g>
   }
-  <Lining pieces={game.silhouette.pieces}/>
-  if @is_posing { <Lumps/> }
-  <Kids bodies={@bodies} mood={:calm}/>
-  <Disguise outfit={game.outfit} skeleton={game.skeleton} mood={:calm} is_closed={not @is_posing}/>
+  <g class.teetering={falling.is_teetering and not dragging.is_dragging}>
+    <Lining pieces={game.silhouette.pieces}/>
+    if @is_posing { <Lumps/> }
+    <Kids bodies={@bodies} mood={@mood}/>
+    <Disguise
+      outfit={game.outfit}
+      skeleton={game.skeleton}
+      mood={@mood}
+      is_closed={not @is_posing}
+    />
+  </g>
   if game.ruling is not some(:approved(_)) {
     <DottedLine/>
     if game.finding is some(finding) { <Ruler finding={finding}/> }
   }
-  if @is_posing { <Grips/> }
+  if @is_posing {
+    <PlumbLines/>
+    <Grips/>
+  }
 }
 
 view Speech() {
   <p class="speech" role="status" aria-label="Mr. Farthing says">
-    if game.finding is some(finding) {
+    // With no coat left to study, he has no remark to make.
+    if game.has_fallen {
+      "…"
+    } else if game.finding is some(finding) {
       remark = remark_on(finding)
       "{remark.opening} "
       <strong>{remark.place.name}</strong>

@@ -21,8 +21,12 @@
 
 .approved { color: var(--pass); }
 
+/* The floor is full of children, so this one goes higher up. */
+.tumbled { right: 38%; bottom: 50%; }
+
 @media (prefers-reduced-motion: no-preference) {
   .stamp { animation: thump 0.18s 0.5s ease-in backwards; }
+  .tumbled { animation-delay: 1s; }
 }
 
 @keyframes thump {

@@ -3,7 +3,12 @@ import ../rules/verdict { Verdict }
 import ./report { StarRow }
 
 pub view Stamp(verdict: Verdict) {
-  <p class="stamp" class.approved={verdict is :approved(_)} role="alert">
+  <p
+    class="stamp"
+    class.approved={verdict is :approved(_)}
+    class.tumbled={verdict is :tumbled}
+    role="alert"
+  >
     match verdict {
       :approved(stars) => {
         <b>"Adult"</b>

@@ -1,0 +1,34 @@
+// Gravity. A stack that's off balance teeters for a moment once nobody is holding it, and then
+// falls.
+import ./dragging
+import ./game
+
+const time_to_rescue = 1800ms
+const fall_milliseconds = 850.0
+
+// This runs from 0 to 1 as the children fall.
+pub var progress = 0.0
+
+pub live is_teetering = game.ruling is none and not game.balance.is_steady()
+
+task teeter {
+  run while @is_teetering and not dragging.is_dragging
+  restart on game.stack
+
+  await sleep(time_to_rescue)
+  game.face_banker()
+}
+
+task fall {
+  restart on game.has_fallen
+
+  @progress = 0.0
+  if not game.has_fallen { return }
+  if Window.matches_media("(prefers-reduced-motion: reduce)") { @progress = 1.0 }
+
+  start = await Window.next_frame()
+  while @progress < 1.0 {
+    now = await Window.next_frame()
+    @progress = min((now - start) / fall_milliseconds, 1.0)
+  }
+}

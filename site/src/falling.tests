@@ -1,0 +1,83 @@
+import test_tabs { BrowserTab, css, open_tab, role, wait }
+import ./driver { is_waving, point_at, points_of, pull, speech, stamp }
+import ./rules/helpers { is_at }
+import ./rules/vector { at }
+
+with test_tabs
+
+const mauds_head = at(10.7, 106.0)
+const far_forward = at(45.0, 85.0)
+
+fn has_fallen(tab: BrowserTab) -> Bool { tab.count(css(".faller")) == 3 }
+fn gauge(tab: BrowserTab) -> List<Text> { tab.texts(css(".plumb text")) }
+
+test "the gauge shows the weight over the shoes" {
+  tab = open_tab("/")
+  expect gauge(tab) == ["Steady"]
+  expect points_of(tab, ".plumb-bottom .support") == [at(-9.0, -7.0), at(17.0, -7.0)]
+  weight = tab.attribute(css(".bob"), "cx")?.to_float() else panic("the bob has a place")
+  expect 0.0 < weight < 3.0
+}
+
+test "an unbalanced stack teeters, tumbles out, and climbs back to the last pose that stood" {
+  tab = open_tab("/")
+  pull(tab, mauds_head, far_forward)
+  expect gauge(tab) == ["Off balance!"]
+  wait(1500ms)
+  expect not has_fallen(tab) and tab.count(css(".teetering")) == 1
+  wait(1500ms)
+  expect has_fallen(tab) and stamp(tab) == ["Three children"] and speech(tab) == "…"
+  expect tab.attribute(css(".faller:has(.child-pip)"), "transform")
+    == "translate(84 10) rotate(-360)"
+  tab.click("Climb back up")
+  expect not has_fallen(tab) and is_waving(tab) and gauge(tab) == ["Steady"]
+}
+
+test "a stack doesn't fall while it's held, or if it's put right in time" {
+  tab = open_tab("/")
+  point_at(tab, mauds_head)
+  tab.pointer_down()
+  point_at(tab, far_forward)
+  wait(3s)
+  tab.pointer_up()
+  wait(1s)
+  tab.click("Undo")
+  wait(3s)
+  expect not has_fallen(tab) and is_waving(tab)
+}
+
+test "facing the banker while off balance is a tumble, however many bad moves led there" {
+  tab = open_tab("/")
+  tab.click(role(:tab, "Maud"))
+  for lean in ["-40", "-45"] { tab.type("Lean", lean) }
+  tab.click("Face the banker")
+  wait(1s)
+  expect tab.attribute(css(".faller:has(.child-pip)"), "transform")
+    == "translate(-92 10) rotate(360)"
+  tab.click("Climb back up")
+  expect is_waving(tab) and tab.value("Lean") == "0"
+}
+
+test "a rider can slide off a pair of shoulders, which get a gauge of their own" {
+  tab = open_tab("/")
+  tab.click(role(:tab, "Otis"))
+  expect tab.count(css(".plumb-middle")) == 0
+  tab.type("Lean", "80")
+  tab.click(role(:tab, "Pip"))
+  tab.type("Lean", "80")
+  expect tab.count(css(".plumb-middle.is-falling")) == 1
+  expect is_at(points_of(tab, ".plumb-middle .support")[1], 20.0, 97.0)
+}
+
+test "fallen children can't be dragged, and leaving the scene picks them up" {
+  tab = open_tab("/")
+  pull(tab, mauds_head, far_forward)
+  wait(3s)
+  pull(tab, far_forward, mauds_head)
+  expect has_fallen(tab)
+  tab.click("The bow")
+  wait(3s)
+  expect not has_fallen(tab)
+  tab.click("The queue")
+  expect is_waving(tab)
+}
