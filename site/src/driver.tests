@@ -57,3 +57,9 @@ pub fn solve(tab: BrowserTab, scene: Scene) {
     stack = move.made_on(stack)
   }
 }
+
+pub fn earned(tab: BrowserTab) -> List<Int> {
+  tab.texts(css("nav .stars")).map(stars => stars.split_text("★").list().size - 1)
+}
+
+pub const progress_key = "three-children-one-coat.progress"

@@ -8,9 +8,11 @@ import ./rules/silhouette { Silhouette }
 import ./rules/skeleton { Skeleton }
 import ./rules/stack { Stack }
 import ./rules/verdict { Verdict, judge }
+import ./rules/progress { Best }
+import ./savings
 
-pub var scene = Scene.queue
-pub var stack = Scene.queue.opening()
+pub var scene = savings.progress.unpassed() else Scene.queue
+pub var stack = starting_stack(@scene)
 
 // This is none while the player is posing the children, and any change to them takes it back.
 pub var ruling: Verdict? = none
@@ -35,6 +37,17 @@ pub live prospect = judge(@balance.is_steady(), @gap)
 pub live has_fallen = @ruling is some(:tumbled)
 pub live can_undo = @history.can_undo()
 
+fn stands(posed: Stack, setting: Scene) -> Bool {
+  Balance(Skeleton(posed), setting.chair()).is_steady()
+}
+
+// A saved pose may have been edited by hand. If it didn't stand, there'd be nothing to climb back
+// to.
+fn starting_stack(setting: Scene) -> Stack {
+  best = savings.progress.bests.get(setting) else return setting.opening()
+  if stands(best.stack, setting) { best.stack } else { setting.opening() }
+}
+
 // Shows a stack as part of a gesture that's still going on.
 pub fn preview(take next: Stack) {
   if @before_gesture is none { @before_gesture = @stack }
@@ -44,8 +57,7 @@ pub fn preview(take next: Stack) {
 
 pub fn finish_gesture() {
   before = @before_gesture.take() else return
-  stood = Balance(Skeleton(before), @scene.chair()).is_steady()
-  if stood and before != @stack { @history.record(before) }
+  if stands(before, @scene) and before != @stack { @history.record(before) }
 }
 
 pub fn cancel_gesture() {
@@ -67,6 +79,7 @@ pub fn step_back() {
 pub fn face_banker() {
   finish_gesture()
   @ruling = @prospect
+  if @prospect is :approved(stars) { savings.record(@scene, Best { stars, stack: @stack }) }
 }
 
 pub fn resume() { @ruling = none }
@@ -78,7 +91,7 @@ pub fn open(next: Scene) {
   if not @balance.is_steady() { step_back() }
   @drafts[@scene] = @stack
   @scene = next
-  @stack = @drafts.get(next) else next.opening()
+  @stack = @drafts.get(next) else starting_stack(next)
   @history.clear()
   resume()
 }

@@ -1,5 +1,7 @@
 // One child's pose. It holds only angles, so no pose can change the length of a limb.
 
+import json { Json }
+
 // We watch from the side, so each child has a near arm and leg, and a far one.
 pub type Side = near | far
 
@@ -34,8 +36,10 @@ pub fn Side.knee(self) -> Joint {
 }
 
 pub type Pose { angles: [Int; 9] }
-  // Every joint is within its limits.
-  claim every joint: Joint { joint.low <= @angles[Int(joint)] <= joint.high }
+  // Every joint is within its limits. A saved pose is tested for this as it is read.
+  claim every joint in Joint.all { joint.low <= @angles[Int(joint)] <= joint.high }
+
+pub Pose is Json
 
 // Each limb is given as its upper joint's angle and then its lower joint's.
 pub fn Pose.new(

@@ -14,8 +14,6 @@ pub table Scene | title: Str      | request: Str {
   exit          | "The exit"      | "Stride out like a homeowner."
 }
 
-pub fn Scene.next(self) -> Scene? { Scene.all.get(Int(self) + 1) }
-
 // What the children whisper to each other when the player asks for help.
 pub table Scene.hint(self) -> Str {
   :queue     => "Drag the hands and feet that make the red lumps back inside the dotted line."

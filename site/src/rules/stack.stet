@@ -1,5 +1,6 @@
 // All that the player decides: who sits on whom, how each is posed, and whose hands are in the
 // sleeves.
+import json { Json }
 import ./children { Child }
 import ./pose { Joint, Pose, Side }
 
@@ -10,6 +11,8 @@ pub type Tier = bottom | middle | top
 pub type Stack { order: [Child; 3], poses: [Pose; 3], near_sleeve: Child, far_sleeve: Child }
   // Nobody is in two places, so all three children are in the coat.
   claim @order[0] != @order[1] and @order[1] != @order[2] and @order[0] != @order[2]
+
+pub Stack is Json
 
 // The children start in order of size, with the top one's hands in the sleeves.
 pub fn Stack.new(bottom: Pose = Pose(), middle: Pose = Pose(), top: Pose = Pose()) -> Stack {

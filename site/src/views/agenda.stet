@@ -1,7 +1,9 @@
-// The row of scenes along the top.
+// The row of scenes along the top, with the stars that each has earned.
 import ../commands
 import ../game
 import ../rules/scenes { Scene }
+import ../savings
+import ./report { StarRow }
 
 pub view Agenda() {
   <nav aria-label="Scenes">
@@ -9,10 +11,12 @@ pub view Agenda() {
       <button
         class="plain"
         aria-label={scene.title}
+        aria-description={savings.progress.stars(scene).with_noun("star", "stars")}
         aria-current={if scene == game.scene { "step" } else { "false" }}
         on.click={commands.open(scene)}
       >
         <span class="name">{scene.title.strip_prefix("The ") else scene.title}</span>
+        <StarRow count={savings.progress.stars(scene)}/>
       </button>
     }
   </nav>

@@ -3,6 +3,7 @@ import icons { Icon }
 import ../commands
 import ../game
 import ../rules/scenes { Scene }
+import ../savings
 import ./crew { Crew }
 import ./report { Report }
 
@@ -32,7 +33,8 @@ view MainButton() {
   fn go_on() {
     match game.ruling {
       none => commands.run(:face_banker)
-      some(:approved(_)) => commands.open(game.scene.next() else Scene.queue)
+      some(:approved(_)) =>
+        commands.open(savings.progress.unpassed(from: game.scene) else game.scene)
       some(:refused) => game.resume()
       some(:tumbled) => commands.run(:undo)
     }
