@@ -1,17 +1,23 @@
+import widgets/dialog
 import widgets/shortcuts
 import ./commands
 import ./views/agenda { Agenda }
 import ./views/form { Form }
+import ./savings
+import ./views/offer { Offer }
 import ./views/stage { Stage }
 
 view Page() {
   var listener = shortcuts.Listener()
+  var shows_offer = false
 
   <div
     class="page light"
     on.keydown={if @listener.press(event, commands.keys) is some(order) { commands.run(order) }}
   >
-    <header><h1>"Three Children, One Coat"</h1><Agenda/></header>
-    <main><Stage/><Form/></main>
+    <header><h1>"Three Children, One Coat"</h1><Agenda on.finish={@shows_offer = true}/></header>
+    <main><Stage/><Form on.finish={@shows_offer = true}/></main>
+    if @shows_offer and savings.is_complete { <Offer on.close={@shows_offer = false}/> }
+    <dialog.ConfirmDialog/>
   </div>
 }

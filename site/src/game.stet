@@ -90,6 +90,16 @@ pub fn open(next: Scene) {
   finish_gesture()
   if not @balance.is_steady() { step_back() }
   @drafts[@scene] = @stack
+  enter(next)
+}
+
+pub fn begin_again() {
+  savings.forget()
+  @drafts.clear()
+  enter(:queue)
+}
+
+fn enter(next: Scene) {
   @scene = next
   @stack = @drafts.get(next) else starting_stack(next)
   @history.clear()

@@ -18,3 +18,4 @@ button:focus-visible { outline: 2px solid var(--brass); }
 .name { color: var(--paper); font-weight: 600; text-transform: capitalize; }
 button[aria-current="step"] { background: var(--paper); color: #8a6410; }
 button[aria-current="step"] .name { color: var(--ink); }
+.reward, .reward:hover { align-content: center; background: var(--brass); color: var(--ink); font-weight: 700; }

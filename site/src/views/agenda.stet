@@ -5,7 +5,7 @@ import ../rules/scenes { Scene }
 import ../savings
 import ./report { StarRow }
 
-pub view Agenda() {
+pub view Agenda(on.finish) {
   <nav aria-label="Scenes">
     for scene in Scene.all {
       <button
@@ -18,6 +18,9 @@ pub view Agenda() {
         <span class="name">{scene.title.strip_prefix("The ") else scene.title}</span>
         <StarRow count={savings.progress.stars(scene)}/>
       </button>
+    }
+    if savings.is_complete {
+      <button class="plain reward" on.click={on.finish()}>"Offer"</button>
     }
   </nav>
 }

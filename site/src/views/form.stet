@@ -7,7 +7,7 @@ import ../savings
 import ./crew { Crew }
 import ./report { Report }
 
-pub view Form() {
+pub view Form(on.finish) {
   <section class="form" aria-label="Application form">
     <hgroup>
       <p class="count">"Scene {Int(game.scene) + 1} of {Scene.all.size}"</p>
@@ -16,7 +16,7 @@ pub view Form() {
     </hgroup>
     <Report/>
     <Crew/>
-    <MainButton/>
+    <MainButton on.finish={on.finish()}/>
     <div class="tools">
       <button class="ghost small" disabled={not game.can_undo} on.click={commands.run(:undo)}>
         <Icon name={icons.undo_2}/>"Undo"
@@ -29,12 +29,13 @@ pub view Form() {
 }
 
 // This stays one button whatever it says, so that it keeps the focus.
-view MainButton() {
+view MainButton(on.finish) {
+  live next = savings.progress.unpassed(from: game.scene)
+
   fn go_on() {
     match game.ruling {
       none => commands.run(:face_banker)
-      some(:approved(_)) =>
-        commands.open(savings.progress.unpassed(from: game.scene) else game.scene)
+      some(:approved(_)) => if @next is some(scene) { commands.open(scene) } else { on.finish() }
       some(:refused) => game.resume()
       some(:tumbled) => commands.run(:undo)
     }
@@ -44,7 +45,7 @@ view MainButton() {
   <button class="primary main" on.click={if event.click_count < 2 { go_on() }}>
     match game.ruling {
       none => "Face the banker"
-      some(:approved(_)) => "Next scene"
+      some(:approved(_)) => if @next is none { "See the offer" } else { "Next scene" }
       some(:refused) => "Try again"
       some(:tumbled) => "Climb back up"
     }

@@ -1,0 +1,61 @@
+import json
+import test_tabs { BrowserTab, css, open_blank_tab, open_tab, role }
+import ../driver { earned, is_waving, progress_key, solve, stamp }
+import ../rules/progress { Best, Progress }
+
+with test_tabs
+
+test "a whole interview, played with the pointer, ends in the best offer" {
+  set_time_limit(180s)
+  tab = open_tab("/")
+  for scene in Scene.all {
+    expect tab.texts(css("h2")) == [scene.title] and not tab.is_visible(role(:button, "Offer"))
+    solve(tab, scene)
+    tab.click("Face the banker")
+    expect stamp(tab) == ["Adult ★★★"]
+    tab.click(if scene == :exit { "See the offer" } else { "Next scene" })
+  }
+
+  expect tab.texts(css(".rate b")) == ["2.0%"]
+  expect tab.texts(css(".total"))
+    == ["21 of 21 stars. Mr. Farthing has never met anyone so grown up."]
+  tab.click("Back to the bank")
+  expect tab.count(role(:dialog)) == 0 and tab.is_visible(role(:button, "Offer"))
+}
+
+// The scenes have 1, 2, 3, 1, 2, 3 and 1 stars.
+fn open_offer() -> BrowserTab {
+  var saved = Progress {}
+  for index, scene in Scene.all {
+    saved.record(scene, Best { stars: index % 3 + 1, stack: scene.opening() })
+  }
+
+  tab = open_blank_tab()
+  tab.store(:local, progress_key, json.encode(saved))
+  tab.visit("/")
+  tab.click("Offer")
+  tab
+}
+
+test "eight missing stars cost four points, and the gallery shows each scene's own pose" {
+  tab = open_offer()
+  expect tab.texts(css(".rate b")) == ["6.0%"] and tab.has_text(css(".total"), "13 of 21 stars.")
+  expect tab.texts(css(".gallery .stars")) == ["★☆☆", "★★☆", "★★★", "★☆☆", "★★☆", "★★★", "★☆☆"]
+  coat = tab.attribute(css(".cloth-coat"), "d")
+  expect tab.attribute(css(".gallery li:nth-child(1) path:nth-child(8)"), "d") == coat
+  expect tab.attribute(css(".gallery li:nth-child(2) path:nth-child(8)"), "d") != coat
+}
+
+test "applying again asks first, and then forgets everything" {
+  tab = open_offer()
+  tab.click("Apply again")
+  tab.click("Cancel")
+  expect tab.texts(css(".rate b")) == ["6.0%"]
+  tab.click("Apply again")
+  tab.click("Tear it up")
+  expect earned(tab) == [0, 0, 0, 0, 0, 0, 0] and is_waving(tab) and tab.count(role(:dialog)) == 0
+
+  solve(tab, :queue)
+  tab.click("Face the banker")
+  expect tab.is_visible("Next scene") and not tab.is_visible(role(:button, "Offer"))
+}
