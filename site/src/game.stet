@@ -17,6 +17,9 @@ pub var stack = starting_stack(@scene)
 // This is none while the player is posing the children, and any change to them takes it back.
 pub var ruling: Verdict? = none
 
+// Someone who hasn't yet passed the first scene is told what to do without having to ask.
+pub var shows_hint = is_newcomer(@scene)
+
 // The pose that each scene was left in.
 var drafts = Map<Scene, Stack>()
 
@@ -36,6 +39,8 @@ pub live balance = Balance(@skeleton, @scene.chair())
 pub live prospect = judge(@balance.is_steady(), @gap)
 pub live has_fallen = @ruling is some(:tumbled)
 pub live can_undo = @history.can_undo()
+
+fn is_newcomer(setting: Scene) -> Bool { setting == :queue and savings.progress.stars(:queue) == 0 }
 
 fn stands(posed: Stack, setting: Scene) -> Bool {
   Balance(Skeleton(posed), setting.chair()).is_steady()
@@ -82,6 +87,8 @@ pub fn face_banker() {
   if @prospect is :approved(stars) { savings.record(@scene, Best { stars, stack: @stack }) }
 }
 
+pub fn toggle_hint() { @shows_hint = not @shows_hint }
+
 pub fn resume() { @ruling = none }
 
 pub fn open(next: Scene) {
@@ -103,5 +110,6 @@ fn enter(next: Scene) {
   @scene = next
   @stack = @drafts.get(next) else starting_stack(next)
   @history.clear()
+  @shows_hint = is_newcomer(next)
   resume()
 }

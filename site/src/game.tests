@@ -72,3 +72,16 @@ test "the same pose gives the same coat, whichever figure is asked for" {
   expect tab.attribute(css(".cloth-coat"), "d") == coat
   expect tab.attribute(css(".dotted"), "d") != wanted
 }
+
+test "the first scene's hint shows until it's passed, and the others wait to be asked for" {
+  tab = open_tab("/")
+  expect tab.has_text(css(".whisper"), "Drag the hands that stick out")
+  solve(tab, :queue)
+  tab.click("Face the banker")
+  tab.click("Next scene")
+  expect tab.count(css(".whisper")) == 0
+  tab.click("Hint")
+  expect tab.has_text(css(".whisper"), "Give Otis the near sleeve")
+  tab.click("The queue")
+  expect tab.count(css(".whisper")) == 0
+}

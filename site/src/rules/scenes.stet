@@ -11,18 +11,18 @@ pub table Scene | title: Str      | request: Str {
   sit           | "The chair"     | "Take a seat. You will need a lap."
   oath          | "The oath"      | "Raise one hand, put the other on the book, and swear that you’re one person."
   pen           | "The pen"       | "Reach for the pen. It’s on a very short chain."
-  exit          | "The exit"      | "Stride out like a homeowner."
+  exit          | "The exit"      | "Collect the keys, and stride out like a homeowner."
 }
 
 // What the children whisper to each other when the player asks for help.
 pub table Scene.hint(self) -> Str {
-  :queue     => "Drag the hands and feet that make the red lumps back inside the dotted line."
+  :queue     => "We need to fit the blue dotted line. Drag the hands that stick out back inside it!"
   :handshake => "Pip can’t reach that low. Give Otis the near sleeve, and hold his arm straight out."
   :bow       => "Drag Maud’s bottom back first. Then lean Otis by his head, and Pip further still."
   :sit       => "Maud is the lap. Drag her head back, all the way down to the chair, in one go."
   :oath      => "Otis has the longest arms, so put him on top with the near sleeve. Pip takes the book."
   :pen       => "Put Otis on top with the near sleeve. Lean everyone, and kick Maud’s far foot back for balance."
-  :exit      => "Drag Maud’s far foot ahead, then her bottom between her feet. Otis takes the near sleeve."
+  :exit      => "Drag Maud’s far foot ahead, then her bottom between her feet. Give Otis the near sleeve."
 }
 
 pub table Scene.posture(self) -> Posture {

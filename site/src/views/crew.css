@@ -23,7 +23,11 @@
 .who small { color: #76623c; }
 .sleeve { display: flex; align-items: center; justify-content: center; height: 2.4rem; cursor: pointer; }
 
-.sliders { display: grid; grid-template-columns: 1fr 1fr; gap: 0.1rem 1rem; }
+.how { margin: 0.6rem 0 0; color: #6a5630; font-size: 0.82rem; line-height: 1.35; }
+.too-much { color: var(--alarm); font-weight: 700; }
+.too-little { color: var(--request); font-weight: 700; }
+
+.sliders { display: grid; grid-template-columns: 1fr 1fr; gap: 0.3rem 1rem; }
 .sliders label { gap: 0; font-size: 0.75rem; font-weight: 400; line-height: 1.1; }
 .sliders span { display: flex; justify-content: space-between; }
 .sliders input { width: 100%; height: 1.25rem; min-height: 0; margin: 0; accent-color: var(--jumper); }

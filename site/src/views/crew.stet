@@ -46,6 +46,11 @@ view Seating() {
   >
     view row(child) { <Seat child={child}/> }
   </Sortable>
+  <p class="how">
+    "In the picture, drag a dot to bend a limb, or a head to lean. "
+    <span class="too-much">"Red"</span>" is too much coat, and "
+    <span class="too-little">"blue"</span>" is too little."
+  </p>
 }
 
 table talent(child: Child) -> Str {

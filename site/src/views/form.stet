@@ -24,6 +24,9 @@ pub view Form(on.finish) {
       <button class="ghost small" on.click={commands.run(:start_over)}>
         <Icon name={icons.rotate_ccw}/>"Start over"
       </button>
+      <button class="ghost small" aria-pressed={game.shows_hint} on.click={game.toggle_hint()}>
+        <Icon name={icons.lightbulb}/>"Hint"
+      </button>
     </div>
   </section>
 }

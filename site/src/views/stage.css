@@ -36,6 +36,22 @@ svg.dragging { cursor: grabbing; }
 
 .speech strong { color: var(--alarm); }
 
+.whisper {
+  position: absolute;
+  top: 2.5%;
+  left: 1.8%;
+  width: 24%;
+  margin: 0;
+  padding: 1cqw 1.3cqw;
+  border: 2px dashed #96621a;
+  border-radius: 1.6cqw 1.6cqw 0;
+  background: #fff6cf;
+  color: var(--ink);
+  font-size: 1.7cqw;
+  line-height: 1.3;
+  pointer-events: none;
+}
+
 @media (prefers-reduced-motion: no-preference) {
   .teetering { animation: teeter 0.36s ease-in-out infinite; }
 }

@@ -72,6 +72,9 @@ pub view Stage() {
       </svg>
     </div>
     <Speech/>
+    if game.shows_hint and not game.has_fallen {
+      <p class="whisper" role="status"><b>"Psst! "</b>{game.scene.hint()}</p>
+    }
     if game.ruling is some(verdict) { <Stamp verdict={verdict}/> }
   </div>
 }
