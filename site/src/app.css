@@ -6,6 +6,16 @@
   background: none;
 }
 
-header { display: flex; flex-wrap: wrap; align-items: center; gap: 0.5rem 1.25rem; min-height: 4.5rem; }
-h1 { margin: 0; color: var(--paper); font-size: 1.75rem; }
+header { display: flex; flex-wrap: wrap; align-items: center; gap: 0.5rem 1.25rem; min-height: 4.5rem; padding: 0.5rem 0; }
+h1 { margin: 0; color: var(--paper); font-size: 1.7rem; line-height: 1.1; }
+hgroup { display: block; }
+hgroup p { margin: 0; color: var(--brass); font: italic 0.98rem var(--font-heading); }
 main { display: grid; grid-template-columns: minmax(0, 1fr) 22.5rem; gap: 1rem; align-items: start; }
+
+/* On a narrow screen the form and the stage are one sheet, with the stage just under its heading. */
+@media (max-width: 54rem) {
+  .page { max-width: 36rem; padding: 0.5rem; }
+  header { gap: 0.35rem; padding-top: 0; }
+  h1 { font-size: 1.35rem; }
+  main { display: flex; flex-direction: column; align-items: stretch; gap: 0.5rem; padding: 0.5rem; border-radius: 10px; background: var(--paper); }
+}

@@ -15,7 +15,12 @@ view Page() {
     class="page light"
     on.keydown={if @listener.press(event, commands.keys) is some(order) { commands.run(order) }}
   >
-    <header><h1>"Three Children, One Coat"</h1><Agenda on.finish={@shows_offer = true}/></header>
+    <header>
+      <hgroup>
+        <h1>"Three Children, One Coat"</h1><p>"They need a mortgage. He mustn’t find out."</p>
+      </hgroup>
+      <Agenda on.finish={@shows_offer = true}/>
+    </header>
     <main><Stage/><Form on.finish={@shows_offer = true}/></main>
     if @shows_offer and savings.is_complete { <Offer on.close={@shows_offer = false}/> }
     <dialog.ConfirmDialog/>

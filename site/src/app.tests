@@ -1,5 +1,5 @@
 import test_tabs { css, open_tab }
-import ./driver { points_of }
+import ./driver { otis_hand, points_of }
 import ./rules/helpers { is_at }
 import ./rules/shape { Shape }
 import ./rules/vector { at }
@@ -31,4 +31,20 @@ test "the banker's remark, his ruler and its label all point at Otis's hand" {
   expect is_at(ruler[0], 25.0, 133.0, within: 2.0) and is_at(ruler[1], 52.3, 136.5, within: 2.0)
   expect tab.texts(css(".ruler text")) == ["28 cm"]
   expect tab.count(css(".banker-suspicious")) == 1
+}
+
+test "on a phone the page fits, and a finger can pose the children" {
+  tab = open_tab("/")
+  tab.resize(360, 740)
+  expect not tab.overflows_horizontally(css("html"))
+  before = tab.bounding_box(css(".frame"))
+  tab.finger_down(css(".room"), 46.0, -136.0)
+  tab.finger_move(css(".room"), 4.0, -90.0)
+  tab.finger_up()
+  expect is_at(otis_hand(tab), 4.3, 90.0, within: 1.0) and tab.bounding_box(css(".frame")) == before
+}
+
+test "nothing that's clicked or typed at random breaks the page" {
+  set_time_limit(120s)
+  open_tab("/").run_random_steps(60)
 }

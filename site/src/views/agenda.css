@@ -19,3 +19,8 @@ button:focus-visible { outline: 2px solid var(--brass); }
 button[aria-current="step"] { background: var(--paper); color: #8a6410; }
 button[aria-current="step"] .name { color: var(--ink); }
 .reward, .reward:hover { align-content: center; background: var(--brass); color: var(--ink); font-weight: 700; }
+
+@media (max-width: 66rem) {
+  nav { flex-basis: 100%; order: 1; gap: 2px; }
+  button { flex: 1 1 auto; min-width: 0; padding: 0.3rem 0.1rem; font-size: 0.68rem; }
+}

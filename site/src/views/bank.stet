@@ -19,7 +19,7 @@ pub view Hall() {
 }
 
 view Notice() {
-  <g transform="translate(-87 168) scale(1 -1)">
+  <g class="notice" transform="translate(-87 150) scale(1 -1)">
     <path class="cord" d="M-12 -15 L0 -25 L12 -15"/>
     <rect class="plaque" x="-21" y="-15" width="42" height="30" rx="1.5"/>
     <text class="lettering" y="-4.5">"ONE"</text>

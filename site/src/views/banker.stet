@@ -33,17 +33,19 @@ view Arm(scene: Scene) {
   }
 }
 
-view Head(manner: Manner, gaze: F64) {
-  <ellipse class="flesh" cy="15" rx="12" ry="16"/>
-  <path class="whiskers" d="M7 23 Q16 24 14 14 Q14 6 7 6 Q10 14 7 23"/>
-  <ellipse class="flesh" cx="8" cy="14" rx="2.2" ry="3.2"/>
-  for x in [-9, 0] {
-    <circle class="lens" cx={x} cy="18" r={if manner == :astonished { 4.8 } else { 3.8 }}/>
-    <circle class="pupil" cx={F64(x) - 1.4} cy={18.0 + gaze * 1.8} r="1.1"/>
-  }
-  <path class="flesh" d="M-5 17 Q-10 13 -17 9.4 Q-11 7 -5 9"/>
-  <path class="brows" d={brows(manner)}/>
-  <path class="mouth" d={mouth(manner)}/>
+pub view Head(manner: Manner, gaze: F64) {
+  <g class="banker">
+    <ellipse class="flesh" cy="15" rx="12" ry="16"/>
+    <path class="whiskers" d="M7 23 Q16 24 14 14 Q14 6 7 6 Q10 14 7 23"/>
+    <ellipse class="flesh" cx="8" cy="14" rx="2.2" ry="3.2"/>
+    for x in [-9, 0] {
+      <circle class="lens" cx={x} cy="18" r={if manner == :astonished { 4.8 } else { 3.8 }}/>
+      <circle class="pupil" cx={F64(x) - 1.4} cy={18.0 + gaze * 1.8} r="1.1"/>
+    }
+    <path class="flesh" d="M-5 17 Q-10 13 -17 9.4 Q-11 7 -5 9"/>
+    <path class="brows" d={brows(manner)}/>
+    <path class="mouth" d={mouth(manner)}/>
+  </g>
 }
 
 table brows(manner: Manner) -> Str {

@@ -1,8 +1,8 @@
 .stage { position: relative; container-type: inline-size; }
 .frame { overflow: hidden; border-radius: 10px; }
-svg { display: block; width: 100%; user-select: none; -webkit-user-select: none; touch-action: none; }
-svg.pointing { cursor: grab; }
-svg.dragging { cursor: grabbing; }
+.room { display: block; width: 100%; max-width: none; user-select: none; -webkit-user-select: none; touch-action: none; }
+.pointing { cursor: grab; }
+.dragging { cursor: grabbing; }
 .wanted { fill: #b9cdea; opacity: 0.85; }
 
 /* The bubble grows upward, so that its tail stays at the banker's head. */
@@ -34,6 +34,7 @@ svg.dragging { cursor: grabbing; }
   transform: translateY(-42%) rotate(45deg);
 }
 
+.speaker { display: none; }
 .speech strong { color: var(--alarm); }
 
 .whisper {
@@ -59,4 +60,16 @@ svg.dragging { cursor: grabbing; }
 @keyframes teeter {
   25% { rotate: 1.3deg; }
   75% { rotate: -1.3deg; }
+}
+
+/* A narrow screen shows just the children, and the banker speaks from above them. His bubble keeps
+   its height, or the children would jump about under the player's finger. */
+@media (max-width: 54rem) {
+  .stage { order: -3; display: grid; gap: 0.4rem; }
+  .room { width: 160%; margin-left: -18%; }
+  .speech, .whisper { position: static; width: auto; padding: 0.4rem 0.6rem; border-radius: 10px; }
+  .speech { order: -1; display: flex; align-items: center; justify-content: space-between; gap: 0.5rem; height: 4rem; padding-block: 0; font-size: 0.98rem; line-height: 1.15; }
+  .speech::after { content: none; }
+  .speaker { display: block; flex: none; order: 1; width: 3rem; }
+  .whisper { font-size: 0.85rem; }
 }

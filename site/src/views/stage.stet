@@ -9,7 +9,7 @@ import ./grips { Grips }
 import ../rules/remarks { remark_on }
 import ../rules/verdict { one_star, three_stars }
 import ./bank { Counter, Hall, Props, counter_x }
-import ./banker { Banker, Manner }
+import ./banker { Banker, Head, Manner }
 import ./clothes { Disguise, Lining, Shadow }
 import ./kids { Kids, Mood }
 import ./marks { DottedLine, Lumps, Ruler }
@@ -49,6 +49,7 @@ pub view Stage() {
   <div class="stage">
     <div class="frame">
       <svg
+        class="room"
         viewBox="{left} {-top} {width} {height}"
         role="img"
         aria-label="The bank"
@@ -110,14 +111,19 @@ view Applicant() {
 
 view Speech() {
   <p class="speech" role="status" aria-label="Mr. Farthing says">
-    // With no coat left to study, he has no remark to make.
-    if game.has_fallen {
-      "…"
-    } else if game.finding is some(finding) {
-      remark = remark_on(finding)
-      "{remark.opening} "
-      <strong>{remark.place.name}</strong>
-      {remark.closing}
-    }
+    <svg class="speaker" viewBox="-19 -34 36 37" aria-hidden="true">
+      <g transform="scale(1 -1)"><Head manner={@manner} gaze={@gaze}/></g>
+    </svg>
+    <span>
+      // With no coat left to study, he has no remark to make.
+      if game.has_fallen {
+        "…"
+      } else if game.finding is some(finding) {
+        remark = remark_on(finding)
+        "{remark.opening} "
+        <strong>{remark.place.name}</strong>
+        {remark.closing}
+      }
+    </span>
   </p>
 }

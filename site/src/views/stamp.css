@@ -32,3 +32,8 @@
 @keyframes thump {
   from { opacity: 0; scale: 1.7; }
 }
+
+@media (max-width: 54rem) {
+  .stamp { top: 6rem; right: 3%; bottom: auto; }
+  .tumbled { top: 12rem; right: 20%; }
+}
