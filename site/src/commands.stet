@@ -16,9 +16,10 @@ pub live keys = [
 ].filter(command => command.id != :let_go or dragging.is_dragging)
 
 pub fn run(order: Order) {
+  was_dragging = dragging.is_dragging
   dragging.cancel()
   match order {
-    :undo => game.step_back()
+    :undo => if not was_dragging { game.step_back() }
     :start_over => game.change(game.scene.opening())
     :face_banker => game.face_banker()
     :let_go => {}

@@ -52,15 +52,19 @@ test "a whole drag is one step to undo, and so is starting over" {
   expect is_waving(tab) and tab.is_disabled("Undo")
 }
 
-test "Escape or Undo in the middle of a drag puts the part back, and ends the drag" {
+test "Escape or Undo in the middle of a drag takes back that drag, and nothing before it" {
   tab = open_tab("/")
-  point_at(tab, waving)
+  pull(tab, waving, tucked)
+  before = otis_hand(tab)
+  point_at(tab, before)
   tab.pointer_down()
-  point_at(tab, tucked)
-  expect not is_waving(tab)
+  point_at(tab, waving)
+  expect otis_hand(tab) != before
   tab.press(each("escape", "ctrl+z"))
   point_at(tab, at(20.0, 100.0))
   tab.pointer_up()
+  expect otis_hand(tab) == before
+  tab.click("Undo")
   expect is_waving(tab) and tab.is_disabled("Undo")
 }
 
