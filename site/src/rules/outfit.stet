@@ -61,12 +61,15 @@ pub fn Sleeve.new(seam: Vector, arm: Limb) -> Sleeve {
   Sleeve { cloth: wrap(discs, sleeve_tautness), glove: circle(arm.tip, 5.0) }
 }
 
+// How many degrees a shoe's toe points up. It lies flat on the floor, and follows the shin as the
+// foot lifts.
+pub fn toe_up(leg: Limb) -> F64 {
+  (leg.tip - leg.bend).heading() * ((leg.tip.y - 6.0) / 14.0).clamp(0.0, 1.0)
+}
+
 pub fn Trouser.new(leg: Limb) -> Trouser {
   shin = (leg.tip - leg.bend).heading()
-
-  // A shoe lies flat on the floor, and follows the shin as the foot lifts.
-  lift = ((leg.tip.y - 6.0) / 14.0).clamp(0.0, 1.0)
-  sole = 90.0 + shin * lift
+  sole = 90.0 + toe_up(leg)
   heel = leg.tip + along(sole, -3.0)
   toe = leg.tip + along(sole, 15.0) + along(sole - 90.0, 1.5)
   Trouser {

@@ -1,5 +1,6 @@
 // The children. Like everything on the stage, they're drawn in centimeters with y pointing up.
 import ../rules/children { Child }
+import ../rules/outfit { toe_up }
 import ../rules/skeleton { Body, Limb, head_radius }
 import ../rules/vector { Vector }
 import ./paths
@@ -58,12 +59,12 @@ view Arm(limb: Limb) {
 }
 
 view Leg(limb: Limb) {
-  live shin = (limb.tip - limb.bend).heading().round().to_int_clamped(-180, 180)
+  live toe = toe_up(limb).round().to_int_clamped(-180, 180)
 
   <Stroke class="skin leg" points={[limb.root, limb.bend, limb.tip]} width={6.6}/>
   <Stroke class="shorts" points={[limb.root, limb.root.toward(limb.bend, 0.62)]} width={9.6}/>
   <Stroke class="sock" points={[limb.bend.toward(limb.tip, 0.6), limb.tip]} width={6.6}/>
-  <path class="shoe" transform={paths.placed(limb.tip, -@shin)} d="M-4 1 V-4 H7 Q8 1 2 1.5 Z"/>
+  <path class="shoe" transform={paths.placed(limb.tip, -@toe)} d="M-4 1 V-4 H7 Q8 1 2 1.5 Z"/>
 }
 
 // A head at the origin, looking toward the banker.
