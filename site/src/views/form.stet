@@ -4,6 +4,7 @@ import ../commands
 import ../game
 import ../rules/scenes { Scene }
 import ../savings
+import ../sound
 import ./crew { Crew }
 import ./report { Report }
 
@@ -26,6 +27,13 @@ pub view Form(on.finish) {
       </button>
       <button class="ghost small" aria-pressed={game.shows_hint} on.click={game.toggle_hint()}>
         <Icon name={icons.lightbulb}/>"Hint"
+      </button>
+      <button
+        class="ghost small icon"
+        aria-label={if sound.is_muted { "Unmute" } else { "Mute" }}
+        on.click={sound.toggle()}
+      >
+        <Icon name={if sound.is_muted { icons.volume_x } else { icons.volume_2 }}/>
       </button>
     </div>
   </section>
