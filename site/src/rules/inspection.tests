@@ -1,6 +1,7 @@
 import ./disguise { dress }
 import ./helpers { scrambled }
 import ./pose { Pose }
+import ./scenes { Scene }
 import ./stack { Stack }
 import ./vector { Vector }
 
@@ -71,15 +72,39 @@ fn furthest_outside(one: Silhouette, other: Silhouette) -> F64 {
   furthest
 }
 
-test "the finding is as large as any difference between the drawn shapes" (
+test "in any scene, the finding is where the drawn shapes differ most" (
+  scene: Scene,
   start: Stack,
   seed: Int,
 ) {
   set_time_limit(120s)
-  stack = scrambled(start, seed)
-  (coat, figure) = (Silhouette(dress(stack)), upright().silhouette)
-  greatest = max(furthest_outside(coat, figure), furthest_outside(figure, coat))
+  figure = Figure(scene.posture())
+  (coat, adult) = (Silhouette(dress(scrambled(start, seed))), figure.silhouette)
+  greatest = max(furthest_outside(coat, adult), furthest_outside(adult, coat))
+  finding = inspect(coat, figure) else panic("no stack is a perfect adult")
+  gap = finding.difference.gap()
+  other = if finding.difference is :lump(_) { adult } else { coat }
 
   // The dots are 2 cm apart, so the banker can be out by that much and no more.
-  expect finding_for(stack).difference.gap().centimeters().is_near(greatest, 2.0)
+  expect gap.centimeters().is_near(greatest, 2.0)
+  expect distance_outside(gap.stray.point(), other).is_near(greatest, 2.0)
+}
+
+// The names along one side of the standing adult, from the top down.
+fn places_down(is_front: Bool) -> List<Place> {
+  figure = upright()
+  side =
+    figure.silhouette.edge.filter(each => if is_front { each.dot.x > 60 } else { each.dot.x < -60 })
+  var places = List<Place>()
+  for each in side.sorted_by(each => -each.dot.y) {
+    place = figure.adult.place_at(each.garment, each.dot.point())
+    if not places.has(place) { places.push(place) }
+  }
+
+  places
+}
+
+test "the adult's parts are named in the right order, down his front and down his back" {
+  expect places_down(true) == [:hat, :head, :chest, :stomach, :knees, :hem, :feet]
+  expect places_down(false) == [:hat, :head, :shoulders, :back, :seat, :knees, :hem, :feet]
 }
