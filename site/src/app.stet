@@ -1,9 +1,9 @@
 import widgets/dialog
 import widgets/shortcuts
 import ./commands
+import ./savings
 import ./views/agenda { Agenda }
 import ./views/form { Form }
-import ./savings
 import ./views/offer { Offer }
 import ./views/stage { Stage }
 
@@ -13,7 +13,7 @@ view Page() {
 
   <div
     class="page light"
-    on.keydown={if @listener.press(event, commands.keys) is some(order) { commands.run(order) }}
+    on.keydown={if @listener.press(event, commands.keys) is some(wanted) { commands.run(wanted) }}
   >
     <header>
       <hgroup>

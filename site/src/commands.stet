@@ -8,17 +8,17 @@ import ./rules/pose { Joint, Side }
 import ./rules/scenes { Scene }
 import ./rules/stack { Tier }
 
-pub type Order = undo | start_over | face_banker | let_go
+pub type Action = undo | start_over | face_banker | let_go
 
 pub live keys = [
-  Command { id: Order.undo, label: "Undo", keys: "mod+z" },
-  Command { id: Order.let_go, label: "Cancel a drag", keys: "escape" },
+  Command { id: Action.undo, label: "Undo", keys: "mod+z" },
+  Command { id: Action.let_go, label: "Cancel a drag", keys: "escape" },
 ].filter(command => command.id != :let_go or dragging.is_dragging)
 
-pub fn run(order: Order) {
+pub fn run(wanted: Action) {
   was_dragging = dragging.is_dragging
   dragging.cancel()
-  match order {
+  match wanted {
     :undo => if not was_dragging { game.step_back() }
     :start_over => game.change(game.scene.opening())
     :face_banker => game.face_banker()

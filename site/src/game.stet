@@ -3,12 +3,12 @@ import extra/undo
 import ./rules/balance { Balance }
 import ./rules/disguise
 import ./rules/inspection { Figure }
+import ./rules/progress { Best }
 import ./rules/scenes { Scene }
 import ./rules/silhouette { Silhouette }
 import ./rules/skeleton { Skeleton }
 import ./rules/stack { Stack }
 import ./rules/verdict { Verdict, judge }
-import ./rules/progress { Best }
 import ./savings
 
 pub var scene = savings.progress.unpassed() else Scene.queue
@@ -46,8 +46,7 @@ fn stands(posed: Stack, setting: Scene) -> Bool {
   Balance(Skeleton(posed), setting.chair()).is_steady()
 }
 
-// A saved pose may have been edited by hand. If it didn't stand, there'd be nothing to climb back
-// to.
+// A saved pose may have been edited by hand, so it's only used if it stands.
 fn starting_stack(setting: Scene) -> Stack {
   best = savings.progress.bests.get(setting) else return setting.opening()
   if stands(best.stack, setting) { best.stack } else { setting.opening() }

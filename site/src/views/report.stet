@@ -37,7 +37,7 @@ pub view Report() {
   </div>
 }
 
-pub view Portrait(pieces: [Piece], label: Str) {
+view Portrait(pieces: [Piece], label: Str) {
   <svg class="portrait" viewBox="-95 -222 190 226" role="img" aria-label={label}>
     <g transform="scale(1 -1)"><Shadow pieces={pieces}/></g>
   </svg>

@@ -1,0 +1,43 @@
+// What the banker says, and how he looks as he says it.
+import ../game
+import ../rules/remarks { remark_on }
+import ../rules/verdict { one_star, three_stars }
+import ./banker { Head, Manner }
+
+pub live manner = if game.has_fallen {
+  Manner.astonished
+} else if game.gap <= three_stars {
+  Manner.satisfied
+} else if game.gap <= one_star {
+  Manner.doubtful
+} else {
+  Manner.suspicious
+}
+
+// The banker watches the place that he's remarking on.
+live watched_height = if game.has_fallen {
+  0.0
+} else {
+  game.finding?.difference.gap().stray.point().y else 170.0
+}
+
+pub live gaze = ((@watched_height - 140.0) / 100.0).clamp(-1.0, 1.0)
+
+pub view Speech() {
+  <p class="speech" role="status" aria-label="Mr. Farthing says">
+    <svg class="speaker" viewBox="-19 -34 36 37" aria-hidden="true">
+      <g transform="scale(1 -1)"><Head manner={@manner} gaze={@gaze}/></g>
+    </svg>
+    <span>
+      // With no coat left to study, he has no remark to make.
+      if game.has_fallen {
+        "…"
+      } else if game.finding is some(finding) {
+        remark = remark_on(finding)
+        "{remark.opening} "
+        <strong>{remark.place.name}</strong>
+        {remark.closing}
+      }
+    </span>
+  </p>
+}
