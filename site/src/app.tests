@@ -1,5 +1,5 @@
-import test_tabs { css, open_tab }
-import ./driver { otis_hand, points_of }
+import test_tabs { css, open_tab, role }
+import ./driver { otis_hand, points_of, pull }
 import ./rules/helpers { is_at }
 import ./rules/shape { Shape }
 import ./rules/vector { at }
@@ -47,4 +47,33 @@ test "on a phone the page fits, and a finger can pose the children" {
 test "nothing that's clicked or typed at random breaks the page" {
   set_time_limit(120s)
   open_tab("/").run_random_steps(60)
+}
+
+test "the red hatching is the coat, with the adult cut out of it" {
+  tab = open_tab("/")
+  expect points_of(tab, "g[mask] path:nth-child(8)") == points_of(tab, ".cloth-coat")
+  expect points_of(tab, "mask path:nth-child(8)") == points_of(tab, ".wanted path:nth-child(8)")
+  expect points_of(tab, ".wanted path:nth-child(8)") != points_of(tab, ".cloth-coat")
+}
+
+test "where there's too little coat, the ruler is blue and ends on the adult" {
+  tab = open_tab("/")
+  tab.click("The handshake")
+  tab.click(role(:tab, "Pip"))
+  tab.type("Near shoulder", "0")
+  expect tab.texts(css(".speech")) == ["I am waiting for your hand, sir. Adults can usually reach."]
+  expect tab.count(css(".ruler.hollow")) == 1
+
+  // The adult's arm starts 4.6 cm forward, its bones add 15.4 and 28.9, and his glove adds 5.
+  expect is_at(points_of(tab, ".rule")[1], 53.9, 136.1, within: 2.5)
+}
+
+test "the chair is drawn where it holds, and only in its own scene" {
+  tab = open_tab("/")
+  expect tab.count(css(".chair")) == 0
+  tab.click("The chair")
+  expect tab.attribute(css(".chair"), "transform") == "translate(-74 39)"
+  pull(tab, at(10.7, 106.0), at(-62.0, 64.0))
+  expect points_of(tab, ".plumb-bottom .support")[0].x == -74.0
+  expect tab.texts(css(".plumb text")) == ["Steady"]
 }
