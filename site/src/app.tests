@@ -1,7 +1,9 @@
 import test_tabs { css, open_tab, role }
 import ./driver { otis_hand, points_of, pull }
 import ./rules/helpers { is_at }
+import ./rules/scenes { Scene }
 import ./rules/shape { Shape }
+import ./rules/skeleton { Skeleton }
 import ./rules/vector { at }
 
 with test_tabs
@@ -76,4 +78,28 @@ test "the chair is drawn where it holds, and only in its own scene" {
   pull(tab, at(10.7, 106.0), at(-62.0, 64.0))
   expect points_of(tab, ".plumb-bottom .support")[0].x == -74.0
   expect tab.texts(css(".plumb text")) == ["Steady"]
+}
+
+test "every limb is drawn where the skeleton has it, and every handle's dot is on its joint" {
+  tab = open_tab("/")
+  skeleton = Skeleton(Scene.queue.opening())
+  for body in [skeleton.bottom, skeleton.middle, skeleton.top] {
+    who = ".child-{body.child.name}"
+    for (selector, limb) in [
+      (".near-arm{who} .arm", body.near_arm),
+      (".far{who} .arm", body.far_arm),
+      (".near-leg{who} .leg", body.near_leg),
+      (".far{who} .leg", body.far_leg),
+    ] {
+      drawn = points_of(tab, "{selector} .paint")
+      for index, joint in [limb.root, limb.bend, limb.tip] {
+        expect is_at(drawn[index], joint.x, joint.y)
+      }
+    }
+  }
+
+  expect tab.count(css(".grip")) == 19 and tab.count(css(".knob")) == 3
+  for (child, place) in [("otis", "46.3 136"), ("maud", "0 61"), ("maud", "0 33")] {
+    expect tab.count(css(".child-{child}[transform^='translate({place})'] > .grip")) == 1
+  }
 }

@@ -65,7 +65,7 @@ test "a rider can slide off a pair of shoulders, which get a gauge of their own"
   tab.type("Lean", "80")
   tab.click(role(:tab, "Pip"))
   tab.type("Lean", "80")
-  expect tab.count(css(".plumb-middle.is-falling")) == 1
+  expect tab.count(css(".plumb-middle.is-falling")) == 1 and gauge(tab) == ["Off balance!"]
   expect is_at(points_of(tab, ".plumb-middle .support")[1], 20.0, 97.0)
 }
 
@@ -80,4 +80,17 @@ test "fallen children can't be dragged, and leaving the scene picks them up" {
   expect not has_fallen(tab)
   tab.click("The queue")
   expect is_waving(tab)
+}
+
+test "each move of a slider buys more time, so the keyboard can rescue a stack too" {
+  tab = open_tab("/")
+  tab.click(role(:tab, "Maud"))
+  for lean in ["-45", "-42", "-40"] {
+    tab.type("Lean", lean)
+    wait(1500ms)
+    expect not has_fallen(tab)
+  }
+
+  wait(500ms)
+  expect has_fallen(tab)
 }

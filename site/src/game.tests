@@ -17,10 +17,11 @@ test "a lumpy coat is refused, and the player can go back under it" {
 test "the gauge, the stamp and the remark agree about a pose that only just passes" {
   tab = open_tab("/")
   solve(tab, :queue)
+  expect tab.count(css(".banker-satisfied")) == 1 and tab.count(css(".reached")) == 3
 
   // Otis's hand ends up 25 cm from the middle of the paunch, which leaves it 10 cm proud.
   pull(tab, at(-1.0, 88.0), at(29.0, 131.0))
-  expect tab.texts(css(".gap b")) == ["10 cm"]
+  expect tab.texts(css(".gap b")) == ["10 cm"] and tab.count(css(".banker-doubtful")) == 1
   expect tab.texts(css(".reached")) == ["★☆☆ ≤ 12 cm"]
   tab.click("Face the banker")
   expect stamp(tab) == ["Adult ★☆☆"]
