@@ -16,6 +16,11 @@
 
 html, body { background: var(--baize); }
 
+/* Beside the stage, the form grows and shrinks with the window, as the picture does. */
+@media (width > 54rem) {
+  html { font-size: clamp(0.875rem, min(2vh, 1.25vw), 1.5rem); }
+}
+
 /* Each child's colors, for the drawings and for the controls. */
 .child-maud { --jumper: #8a4f9e; --shorts: #4d2d5c; --skin: #f3c7a5; --hair: #b4501e; }
 .child-otis { --jumper: #1f9089; --shorts: #1d4c55; --skin: #b57a50; --hair: #2a1c16; }

@@ -1,6 +1,6 @@
 .stamp {
   position: absolute;
-  right: 5%;
+  right: 3%;
   bottom: 11%;
   display: grid;
   justify-items: center;
@@ -12,7 +12,7 @@
   background: var(--paper);
   box-shadow: 0 0.3em 0.8em #0007;
   color: var(--alarm);
-  font: max(1.1rem, 4cqw) / 1.1 var(--font-heading);
+  font: max(1.1rem, 3.3cqw) / 1.1 var(--font-heading);
   letter-spacing: 0.08em;
   text-transform: uppercase;
   rotate: -8deg;
