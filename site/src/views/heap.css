@@ -3,7 +3,7 @@
 .dizzy { fill: none; stroke: #e09a00; stroke-width: 2.8; stroke-dasharray: 0 8.1; stroke-linecap: round; }
 
 @media (prefers-reduced-motion: no-preference) {
-  .dizzy { animation: circling 0.45s linear infinite; }
+  .dizzy { animation: circling 0.45s linear 10; }
 }
 
 @keyframes circling {
