@@ -1,4 +1,5 @@
 // Follows the pointer as it hovers over the children and pulls them about.
+import browser
 import ./game
 import ./rules/handles { Handle }
 import ./rules/stack { Stack }
@@ -18,7 +19,11 @@ data Grip { pointer: Int, handle: Handle, start: Stack, pressed_at: Vector, offs
 var grip: Grip? = none
 var hovered: Handle? = none
 
+// The pointers that are down on the sliders or the children's rows, which do their own dragging.
+var on_controls = Set<Int>()
+
 pub live is_dragging = @grip is not none
+pub live is_holding = @is_dragging or not @on_controls.is_empty()
 pub live lit: Handle? = if @grip is some(held) { held.handle } else { @hovered }
 
 pub fn press(event: PointerEvent, point: Vector) {
@@ -67,3 +72,14 @@ pub fn cancel() {
 }
 
 pub fn leave() { @hovered = none }
+
+// A row keeps its press from bubbling, so this listens on the way down. A control can be let go
+// anywhere, so it's the window that listens for that.
+pub fn watch_controls(panel: HTMLElement) {
+  panel.on_pointerdown(
+    down => if down.button == 0 { @on_controls.add(down.pointer_id) },
+    capture: true,
+  )
+  window.on_pointerup(up => @on_controls.swap_remove(up.pointer_id), capture: true)
+  window.on_pointercancel(lost => @on_controls.swap_remove(lost.pointer_id), capture: true)
+}

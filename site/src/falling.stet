@@ -9,10 +9,11 @@ const fall_milliseconds = 850.0
 // This runs from 0 to 1 as the children fall.
 pub var progress = 0.0
 
-pub live is_teetering = game.ruling is none and not game.balance.is_steady()
+pub live is_teetering =
+  game.ruling is none and not game.balance.is_steady() and not dragging.is_holding
 
 task teeter {
-  run while @is_teetering and not dragging.is_dragging
+  run while @is_teetering
   restart on game.stack
 
   await sleep(time_to_rescue)

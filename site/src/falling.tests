@@ -1,7 +1,7 @@
 import test_tabs { BrowserTab, css, open_tab, role, wait }
 import ./driver { is_waving, point_at, points_of, pull, speech, stamp }
 import ./rules/helpers { is_at }
-import ./rules/vector { at }
+import ./rules/vector { Vector, at }
 
 with test_tabs
 
@@ -44,6 +44,80 @@ test "a stack doesn't fall while it's held, or if it's put right in time" {
   tab.click("Undo")
   wait(3s)
   expect not has_fallen(tab) and is_waving(tab)
+}
+
+// The children have 1.8 seconds from the moment that they're let go.
+fn expect_fall_on_time(tab: BrowserTab) {
+  wait(1750ms)
+  expect not has_fallen(tab) and tab.count(css(".teetering")) == 1
+  wait(100ms)
+  expect has_fallen(tab)
+}
+
+fn expect_no_fall(tab: BrowserTab) {
+  wait(3s)
+  expect gauge(tab) == ["Off balance!"] and not has_fallen(tab)
+  expect tab.count(css(".teetering")) == 0
+}
+
+// A point on the Lean slider, which runs from -80° to 80°.
+fn on_lean(tab: BrowserTab, degrees: F64) -> Vector {
+  box = tab.bounding_box("Lean")
+  at(box.width * (degrees + 80.0) / 160.0, box.height / 2.0)
+}
+
+fn point_at_lean(tab: BrowserTab, degrees: F64) {
+  spot = on_lean(tab, degrees)
+  tab.point_at("Lean", spot.x, spot.y)
+}
+
+test "nobody falls while a head is held, and the time runs from letting go" {
+  tab = open_tab("/")
+  point_at(tab, mauds_head)
+  tab.pointer_down()
+  point_at(tab, far_forward)
+  expect_no_fall(tab)
+  tab.pointer_up()
+  expect_fall_on_time(tab)
+}
+
+test "nobody falls while a slider is held, wherever it's then let go" {
+  tab = open_tab("/")
+  tab.click(role(:tab, "Maud"))
+  point_at_lean(tab, 0.0)
+  tab.pointer_down()
+  point_at_lean(tab, 72.0)
+  expect_no_fall(tab)
+  if each(false, true) { tab.point_at("Lean", -600.0, -200.0) }
+  tab.pointer_up()
+  expect_fall_on_time(tab)
+}
+
+test "nobody falls while a finger is on a slider, even if another finger comes and goes" {
+  set_time_limit(120s)
+  tab = open_tab("/")
+  tab.click(role(:tab, "Maud"))
+  (from, to) = (on_lean(tab, 0.0), on_lean(tab, 72.0))
+  tab.finger_down("Lean", from.x, from.y)
+  tab.finger_move("Lean", to.x, to.y)
+  tab.finger_down(each(css("h2"), "Far knee"), 5.0, 5.0, finger: 2)
+  tab.finger_up(finger: 2)
+  expect_no_fall(tab)
+  if each(false, true) { tab.cancel_touch() } else { tab.finger_up() }
+  expect_fall_on_time(tab)
+}
+
+test "nobody falls while a child's row is dragged" {
+  tab = open_tab("/")
+  pull(tab, mauds_head, far_forward)
+  row = css(".seating li:has(.child-pip) .who")
+  tab.point_at(row, 10.0, 10.0)
+  tab.pointer_down()
+  tab.point_at(css(".seating"), 100.0, 90.0)
+  expect_no_fall(tab)
+  tab.pointer_up()
+  expect tab.texts(css(".who b")) == ["Otis", "Pip", "Maud"]
+  expect_fall_on_time(tab)
 }
 
 test "facing the banker while off balance is a tumble, however many bad moves led there" {

@@ -1,5 +1,4 @@
 // The children in their coat, over the adult's outline. The coat closes for the verdict.
-import ../dragging
 import ../falling
 import ../game
 import ./clothes { Disguise, Lining, Shadow }
@@ -16,7 +15,7 @@ pub view Applicant() {
   if @is_posing {
     <g class="wanted"><Shadow pieces={game.figure.silhouette.pieces}/></g>
   }
-  <g class.teetering={falling.is_teetering and not dragging.is_dragging}>
+  <g class.teetering={falling.is_teetering}>
     <Lining pieces={game.silhouette.pieces}/>
     if @is_posing { <Lumps/> }
     <Kids bodies={@bodies} mood={@mood}/>

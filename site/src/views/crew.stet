@@ -1,7 +1,9 @@
 // The controls for who sits where and who wears the sleeves, and a slider for every joint.
+import browser
 import extra/sortable { Sortable }
 import widgets/tabs
 import ../commands
+import ../dragging
 import ../game
 import ../rules/children { Child }
 import ../rules/pose { Joint, Side }
@@ -12,7 +14,7 @@ pub view Crew() {
   // This is none for the first tab, which is about the whole stack.
   var chosen: Child? = none
 
-  <div class="crew" inert={game.has_fallen}>
+  <div class="crew" inert={game.has_fallen} on.mount={dragging.watch_controls(element)}>
     <tabs.Tabs
       id="crew"
       aria-label="Controls"
