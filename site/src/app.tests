@@ -1,5 +1,7 @@
 import test_tabs { css, open_tab, role }
 import ./driver { otis_hand, points_of, pull }
+import ./rules/adult { Place }
+import ./rules/anatomy { could_be_called }
 import ./rules/helpers { is_at }
 import ./rules/scenes { Scene }
 import ./rules/shape { Shape }
@@ -33,6 +35,20 @@ test "the banker's remark, his ruler and its label all point at Otis's hand" {
   expect is_at(ruler[0], 25.0, 133.0, within: 2.0) and is_at(ruler[1], 52.3, 136.5, within: 2.0)
   expect tab.texts(css(".ruler text")) == ["28 cm"]
   expect tab.count(css(".banker-suspicious")) == 1
+}
+
+test "in every scene, the banker says the word for the end of his ruler that's on the adult" {
+  set_time_limit(120s)
+  tab = open_tab("/")
+  for scene in Scene.all {
+    tab.click(scene.title)
+    words = tab.texts(css(".speech")).join("").replace(".", " ").replace(",", " ").replace("?", " ")
+    [place] = Place.all.filter(place => words.words().list().has(place.name))
+      else panic("he should name one place, but says: {words}")
+    on_adult = points_of(tab, ".rule")[tab.count(css(".ruler.hollow"))]
+    expect points_of(tab, ".dotted").has(on_adult)
+    expect could_be_called(place, on_adult, scene.posture())
+  }
 }
 
 test "on a phone the page fits, and a finger can pose the children" {

@@ -18,3 +18,15 @@ pub fn scrambled(take stack: Stack, seed: Int) -> Stack {
 
   stack
 }
+
+// Moves every joint by up to 10°, as a player does who has nearly got it.
+pub fn jiggled(take stack: Stack, seed: Int) -> Stack {
+  var dice = random.new(u64.wrap(seed))
+  for tier in Tier.all {
+    for joint in Joint.all {
+      stack.turn(tier, joint, stack.pose(tier).angle(joint) + dice.below(21) - 10)
+    }
+  }
+
+  stack
+}

@@ -1,7 +1,9 @@
+import ./anatomy { could_be_called }
 import ./disguise { dress }
-import ./helpers { scrambled }
+import ./helpers { jiggled, scrambled }
 import ./pose { Pose }
 import ./scenes { Scene }
+import ./solutions { solved }
 import ./stack { Stack }
 import ./vector { Vector }
 
@@ -72,22 +74,37 @@ fn furthest_outside(one: Silhouette, other: Silhouette) -> F64 {
   furthest
 }
 
-test "in any scene, the finding is where the drawn shapes differ most" (
+fn expect_true_finding(stack: Stack, scene: Scene) {
+  figure = Figure(scene.posture())
+  (coat, adult) = (Silhouette(dress(stack)), figure.silhouette)
+  greatest = max(furthest_outside(coat, adult), furthest_outside(adult, coat))
+  finding = inspect(coat, figure) else panic("no stack is a perfect adult")
+  gap = finding.difference.gap()
+  (other, on_adult) = if finding.difference is :lump(_) {
+    (adult, gap.nearest)
+  } else {
+    (coat, gap.stray)
+  }
+
+  // The dots are 2 cm apart, so the banker can be out by that much and no more.
+  expect gap.centimeters().is_near(greatest, 2.0)
+  expect distance_outside(gap.stray.point(), other).is_near(greatest, 2.0)
+  expect could_be_called(finding.place, on_adult.point(), scene.posture())
+}
+
+test "in any scene, the finding is where the drawn shapes differ most, and is named for it" (
   scene: Scene,
   start: Stack,
   seed: Int,
 ) {
   set_time_limit(120s)
-  figure = Figure(scene.posture())
-  (coat, adult) = (Silhouette(dress(scrambled(start, seed))), figure.silhouette)
-  greatest = max(furthest_outside(coat, adult), furthest_outside(adult, coat))
-  finding = inspect(coat, figure) else panic("no stack is a perfect adult")
-  gap = finding.difference.gap()
-  other = if finding.difference is :lump(_) { adult } else { coat }
+  expect_true_finding(scrambled(start, seed), scene)
+}
 
-  // The dots are 2 cm apart, so the banker can be out by that much and no more.
-  expect gap.centimeters().is_near(greatest, 2.0)
-  expect distance_outside(gap.stray.point(), other).is_near(greatest, 2.0)
+// A wild pose has one huge gap. Here many small ones compete, and stars depend on the answer.
+test "the finding is as true of a pose that nearly fits" (scene: Scene, seed: Int) {
+  set_time_limit(120s)
+  expect_true_finding(jiggled(solved(scene), seed), scene)
 }
 
 // The names along one side of the standing adult, from the top down.

@@ -3,18 +3,12 @@ import ./disguise { dress }
 import ./inspection { Figure, inspect }
 import ./silhouette { Silhouette }
 import ./skeleton { Skeleton }
-import ./solutions { moves }
+import ./solutions { moves, solved }
 import ./verdict { Verdict, judge }
 
 fn verdict_on(stack: Stack, scene: Scene) -> Verdict {
   finding = inspect(Silhouette(dress(stack)), Figure(scene.posture()))
   judge(Balance(Skeleton(stack), scene.chair()).is_steady(), finding?.centimeters() else 0)
-}
-
-fn solved(scene: Scene) -> Stack {
-  var stack = scene.opening()
-  for move in moves(scene) { stack = move.made_on(stack) }
-  stack
 }
 
 test "each scene opens with a stack that stands, and that the banker refuses" {

@@ -18,6 +18,12 @@ pub fn Move.made_on(self, take stack: Stack) -> Stack {
   stack
 }
 
+pub fn solved(scene: Scene) -> Stack {
+  var stack = scene.opening()
+  for move in moves(scene) { stack = move.made_on(stack) }
+  stack
+}
+
 pub fn moves(scene: Scene) -> List<Move> {
   match scene {
     :queue => [
