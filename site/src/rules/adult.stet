@@ -38,6 +38,20 @@ pub type Place =
 data Landmark { place: Place, point: Vector }
 
 pub type Adult { pub readonly outfit: Outfit, landmarks: List<Landmark> }
+  claim not @landmarks.is_empty()
+  claim every landmark in @landmarks { is_name_for(:coat, landmark.place) }
+
+// The words that the banker may use for each garment.
+pub spec fn is_name_for(garment: Garment, place: Place) -> Bool {
+  match place {
+    :hat => garment == :hat
+    :head => garment == :head
+    :arm => garment == :sleeve
+    :hand => garment == :glove
+    :feet => garment is :trouser | :shoe
+    :shoulders | :chest | :back | :stomach | :seat | :knees | :hem => garment == :coat
+  }
+}
 
 data Trunk { hips: Vector, waist: Vector, shoulders: Vector }
 
@@ -104,6 +118,9 @@ fn landmarks(posture: Posture, trunk: Trunk, legs: [Limb]) -> List<Landmark> {
 // The name for a point on the edge of one of the adult's garments. The coat is all one piece, so
 // its places are told apart by landmarks along its front and back.
 pub fn Adult.place_at(self, garment: Garment, point: Vector) -> Place {
+  claim is_name_for(garment, result)
+  claim never panics
+
   match garment {
     :hat => :hat
     :head => :head

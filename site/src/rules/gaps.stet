@@ -5,6 +5,9 @@ pub type Millimeters = Int where -10_000 <= it <= 10_000
 pub data Dot { x: Millimeters, y: Millimeters }
 
 pub fn Dot.new(point: Vector) -> Dot {
+  claim if point.x.abs() <= 999.0 { (F64(result.x) - point.x * 10.0).abs() <= 0.501 }
+  claim if point.y.abs() <= 999.0 { (F64(result.y) - point.y * 10.0).abs() <= 0.501 }
+
   Dot {
     x: (point.x * 10.0).round().to_int_clamped(-10_000, 10_000),
     y: (point.y * 10.0).round().to_int_clamped(-10_000, 10_000),
@@ -71,14 +74,23 @@ pub fn Difference.gap(self) -> Gap {
   }
 }
 
+// It's a real gap, on the side that it says, and there's no wider one on either side.
+pub spec fn is_greatest(found: Difference, coat: Tracing, figure: Tracing) -> Bool {
+  is_real = match found {
+    :lump(gap) => is_measured(gap, coat.strays, figure.outline)
+    :hollow(gap) => is_measured(gap, figure.strays, coat.outline)
+  }
+
+  is_real
+    and are_within(coat.strays, figure.outline, found.gap())
+    and are_within(figure.strays, coat.outline, found.gap())
+}
+
 // The one place where the coat and the figure are furthest apart. A lump wins a tie.
 pub fn greatest(coat: Tracing, figure: Tracing) -> Difference? {
   require coat.outline.size > 0 and figure.outline.size > 0
   claim (result is none) == (coat.strays.is_empty() and figure.strays.is_empty())
-  claim if result is some(:lump(gap)) { is_measured(gap, coat.strays, figure.outline) }
-  claim if result is some(:hollow(gap)) { is_measured(gap, figure.strays, coat.outline) }
-  claim if result is some(found) { are_within(coat.strays, figure.outline, found.gap()) }
-  claim if result is some(found) { are_within(figure.strays, coat.outline, found.gap()) }
+  claim if result is some(found) { is_greatest(found, coat, figure) }
 
   match (widest(coat.strays, figure.outline), widest(figure.strays, coat.outline)) {
     (some(lump), some(hollow)) if hollow.squared() > lump.squared() => Difference.hollow(hollow)

@@ -24,8 +24,29 @@ pub data Outfit {
 pub type Garment = coat | head | hat | sleeve | glove | trouser | shoe
 pub data Piece { garment: Garment, shape: Shape }
 
+// The shapes that an outfit has of one garment.
+spec fn Outfit.shapes(self, garment: Garment) -> [Shape] {
+  match garment {
+    :coat => [@coat]
+    :head => [@head]
+    :hat => [@hat]
+    :sleeve => [@far_sleeve.cloth, @near_sleeve.cloth]
+    :glove => [@far_sleeve.glove, @near_sleeve.glove]
+    :trouser => [@far_trouser.cloth, @near_trouser.cloth]
+    :shoe => [@far_trouser.shoe, @near_trouser.shoe]
+  }
+}
+
 // From the back of the picture to the front.
 pub fn Outfit.pieces(self) -> List<Piece> {
+  // Nothing is left out, added, or passed off as another garment.
+  claim every garment: Garment {
+    identical(
+      result.filter(piece => piece.garment == garment).map(piece => piece.shape),
+      @shapes(garment),
+    )
+  }
+
   pieces: List<(Garment, Shape)> = [
     (:glove, @far_sleeve.glove),
     (:sleeve, @far_sleeve.cloth),
