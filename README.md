@@ -47,6 +47,8 @@ A test also plays the whole interview with the pointer, and gets three stars in 
 - The banker remarks all the time, and names the worst place even when he approves. After a tumble
   there's no silhouette, so he says nothing.
 - The near sleeve takes any child's near hand, and the far sleeve any child's far hand.
+- A child leans up to 80° either way. A shoulder swings 70° back and 180° forward, and a hip 45° back
+  and 140° forward. An elbow or a knee folds up to 150°.
 - A rider's two legs move together. When children change places, the poses stay with the places.
 - Nothing collides. Limbs pass each other and the furniture, and only the floor, the shoulders and
   the chair bear weight.

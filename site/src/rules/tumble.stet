@@ -1,6 +1,6 @@
 // Where everyone is, partway through falling out of the coat.
 import ./pose { Joint, Pose }
-import ./skeleton { Body, Skeleton, is_true_to_size }
+import ./skeleton { Body, Skeleton, is_posed, is_true_to_size }
 import ./stack { Stack, Tier }
 import ./vector { Vector, at }
 
@@ -10,6 +10,7 @@ pub data Faller { body: Body, hips: Vector, spin: Int }
 // `progress` runs from 0, in the stack, to 1, on the floor.
 pub fn faller(stack: Stack, tier: Tier, is_forward: Bool, progress: F64) -> Faller {
   claim is_true_to_size(result.body, stack.child(tier))
+  claim any pose: Pose { is_posed(result.body, pose) }
 
   start = Skeleton(stack).body(tier).hips
   way = if is_forward { 1 } else { -1 }
