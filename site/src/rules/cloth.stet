@@ -7,7 +7,12 @@ import ./vector { Vector, at }
 // Where three discs touch the ball at once, rounding could make it roll through one of them.
 const angle_slack = 1e-7
 
+// Discs that differ by less than this are one disc, which was worked out in two ways.
+const distance_slack = 1e-6
+
 pub data Disc { center: Vector, radius: F64 }
+
+fn Disc.top(self) -> Vector { @center + at(0.0, @radius) }
 
 // A row of overlapping discs, which tapers from one radius to another.
 pub fn sausage(from: Vector, to: Vector, from_radius: F64, to_radius: F64) -> List<Disc> {
@@ -24,7 +29,7 @@ data Contact { disc: Int, angle: F64 }
 // A larger ball makes tauter cloth. The discs have to be in one heap, with no gap that it fits
 // through.
 pub fn wrap(discs: [Disc], ball: F64) -> Shape {
-  highest = discs.find_max_by(disc => disc.center.y + disc.radius) else return Shape([])
+  highest = discs.find_max_by(disc => disc.top().y) else return Shape([])
   var corners = List<Vector>(), contact = Contact { disc: highest, angle: pi / 2.0 }
 
   // The edge of a union of n circles has fewer than 6n arcs.
@@ -32,7 +37,10 @@ pub fn wrap(discs: [Disc], ball: F64) -> Shape {
     disc = discs[contact.disc]
     (next, roll) = next_disc(discs, contact, ball)
     way_home = (pi / 2.0 - contact.angle + angle_slack).floor_mod(tau)
-    if step > 0 and contact.disc == highest and way_home <= roll + 2.0 * angle_slack {
+
+    // The ball may come home on a twin of the disc that it set out from.
+    is_at_start = disc.top().distance_to(discs[highest].top()) <= distance_slack
+    if step > 0 and is_at_start and way_home <= roll + 2.0 * angle_slack {
       add_arc(edit corners, disc, contact.angle, way_home)
       break
     }
@@ -56,7 +64,7 @@ fn next_disc(discs: [Disc], contact: Contact, ball: F64) -> (Int?, F64) {
   var next: Int? = none, shortest = tau
   for index, other in discs {
     (apart, theirs) = (disc.center.distance_to(other.center), other.radius + ball)
-    if apart >= own + theirs or apart <= (own - theirs).abs() + 1e-6 { continue }
+    if apart >= own + theirs or apart <= (own - theirs).abs() + distance_slack { continue }
 
     spread = ((own * own + apart * apart - theirs * theirs) / (2.0 * own * apart)).clamp(-1.0, 1.0)
     bump = angle_of(other.center - disc.center) - spread.acos()

@@ -12,7 +12,17 @@ const arm_radius = 6.0
 const leg_radius = 7.5
 const hidden_head_radius = head_radius + 2.0
 
+// The sleeve runs from the coat's seam, just below the top child's shoulders, to its wearer's arm.
+spec fn is_sewn_on(worn: Sleeve, side: Side, stack: Stack) -> Bool {
+  skeleton = Skeleton(stack)
+  seam = skeleton.top.hips.toward(skeleton.top.shoulders, 0.85)
+  wearer = skeleton.body(stack.tier_of(stack.wearer(side)))
+  identical(worn, Sleeve(seam, if side == :near { wearer.near_arm } else { wearer.far_arm }))
+}
+
 pub fn dress(stack: Stack) -> Outfit {
+  claim is_sewn_on(result.near_sleeve, :near, stack) and is_sewn_on(result.far_sleeve, :far, stack)
+
   skeleton = Skeleton(stack)
   Outfit {
     coat: outfit.coat_over(Tier.all.flat_map(tier => lumps(stack, tier, skeleton.body(tier)))),

@@ -1,5 +1,6 @@
 import random
 import ./pose { Joint }
+import ./shape { Shape }
 import ./stack { Stack, Tier }
 import ./vector { Vector, at }
 
@@ -29,4 +30,16 @@ pub fn jiggled(take stack: Stack, seed: Int) -> Stack {
   }
 
   stack
+}
+
+// How many times a shape's edge goes anticlockwise round a point.
+pub fn laps(shape: Shape, point: Vector) -> Int {
+  var degrees = 0.0
+  for index, corner in shape.corners {
+    next = shape.corners[(index + 1) % shape.corners.size]
+    degrees += ((next - point).heading() - (corner - point).heading() + 180.0).floor_mod(360.0)
+      - 180.0
+  }
+
+  (degrees / 360.0).round().to_int_clamped()
 }

@@ -75,6 +75,8 @@ pub fn hem(leg: Limb, share: F64) -> List<Disc> {
 
 // A sleeve is sewn on at the seam, and stretches from there to whichever arm is in it.
 pub fn Sleeve.new(seam: Vector, arm: Limb) -> Sleeve {
+  claim identical(result.glove, circle(arm.tip, 5.0))
+
   cuff = arm.tip + along((arm.bend - arm.tip).heading(), 7.0)
   discs = sausage(seam, arm.bend, 8.0, 6.5)
     + sausage(arm.root, arm.bend, 6.5, 6.5)
