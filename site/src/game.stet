@@ -40,6 +40,15 @@ pub live prospect = judge(@balance.is_steady(), @gap)
 pub live has_fallen = @ruling is some(:tumbled)
 pub live can_undo = @history.can_undo()
 
+// The rules are proved of what they're given. These check, after each event of every test, that
+// they're given this stack and this scene, and that a verdict never outlasts its pose.
+tested claim @skeleton == Skeleton(@stack) and @outfit == disguise.dress(@stack)
+tested claim @finding == inspection.inspect(Silhouette(@outfit), Figure(@scene.posture()))
+
+tested claim if @ruling is some(verdict) {
+  verdict == judge(stands(@stack, @scene), @finding?.centimeters() else 0)
+}
+
 fn is_newcomer(setting: Scene) -> Bool { setting == :queue and savings.progress.stars(:queue) == 0 }
 
 fn stands(posed: Stack, setting: Scene) -> Bool {

@@ -1,5 +1,9 @@
-import test_tabs { css, open_tab }
-import ./driver { is_waving, pull, solve, speech, stamp, waving }
+import json
+import test_tabs { css, open_blank_tab, open_tab }
+import ./driver { is_waving, points_of, progress_key, pull, solve, speech, stamp, waving }
+import ./rules/outfit { Outfit }
+import ./rules/progress { Progress }
+import ./rules/solutions { solved }
 import ./rules/vector { at }
 
 with test_tabs
@@ -72,6 +76,34 @@ test "the same pose gives the same coat, whichever figure is asked for" {
   tab.click("The chair")
   expect tab.attribute(css(".cloth-coat"), "d") == coat
   expect tab.attribute(css(".dotted"), "d") != wanted
+}
+
+test "every scene draws a pose's own garments, whatever was drawn before" {
+  set_time_limit(120s)
+  striding = solved(:exit)
+  var saved = Progress {}
+  for scene in Scene.all { saved.record(scene, Best { stars: 1, stack: striding }) }
+  tab = open_blank_tab()
+  tab.store(:local, progress_key, json.encode(saved))
+  tab.visit("/")
+  Outfit { coat, hat, far_sleeve, near_sleeve, .. } = disguise.dress(striding)
+  for scene in Scene.all {
+    tab.click(scene.title)
+    for (selector, shape) in [
+      (".cloth-coat", coat),
+      (".cloth-hat", hat),
+      ("#coat-edge + .cloth-glove", far_sleeve.glove),
+      ("#coat-edge + .cloth-glove + .cloth-sleeve", far_sleeve.cloth),
+      (".cloth-hat + .cloth-glove", near_sleeve.glove),
+      (".cloth-hat + .cloth-glove + .cloth-sleeve", near_sleeve.cloth),
+    ] {
+      drawn = points_of(tab, selector)
+      expect drawn.size == shape.corners.size
+      expect every index, corner in shape.corners { drawn[index].distance_to(corner) < 0.01 }
+    }
+
+    tab.click("Start over")
+  }
 }
 
 test "the first scene's hint shows until it's passed, and the others wait to be asked for" {

@@ -1,8 +1,10 @@
 // Dresses the children. This file is given nothing but the stack, so the coat can't know which
 // figure it's meant to look like.
+import ./adult { Adult }
 import ./cloth { Disc, sausage }
 import ./outfit { Outfit, Sleeve, Trouser }
-import ./pose { Side }
+import ./pose { Joint, Side }
+import ./scenes { Scene }
 import ./skeleton { Body, Limb, Skeleton, head_radius }
 import ./stack { Stack, Tier }
 
@@ -21,6 +23,9 @@ spec fn is_sewn_on(worn: Sleeve, side: Side, stack: Stack) -> Bool {
 }
 
 pub fn dress(stack: Stack) -> Outfit {
+  // The tailor never sees an adult, or any scene's request.
+  claim never uses Adult.new
+  claim never uses Scene.posture
   claim is_sewn_on(result.near_sleeve, :near, stack) and is_sewn_on(result.far_sleeve, :far, stack)
 
   skeleton = Skeleton(stack)
@@ -33,6 +38,18 @@ pub fn dress(stack: Stack) -> Outfit {
     near_trouser: Trouser(skeleton.bottom.near_leg),
     far_trouser: Trouser(skeleton.bottom.far_leg),
   }
+}
+
+// Who sits where, their angles and the sleeves' wearers settle the whole outfit. Anything else that
+// a stack may come to hold, such as a scene or an earlier coat, can make no difference.
+pub proof fn the_same_poses_make_the_same_outfit(one: Stack, other: Stack) {
+  require every tier in Tier.all { one.child(tier) == other.child(tier) }
+  require every tier in Tier.all {
+    every joint in Joint.all { one.pose(tier).angle(joint) == other.pose(tier).angle(joint) }
+  }
+
+  require every side in Side.all { one.wearer(side) == other.wearer(side) }
+  claim identical(dress(one), dress(other))
 }
 
 // All of one child that the body of the coat has to cover.
