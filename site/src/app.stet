@@ -7,6 +7,9 @@ import ./views/form { Form }
 import ./views/offer { Offer }
 import ./views/stage { Stage }
 
+// Stars are only ever forgotten after a yes.
+claim before savings.forget() { dialog.confirm returned true }
+
 view Page() {
   var listener = shortcuts.Listener()
   var shows_offer = false

@@ -1,6 +1,6 @@
 // What the buttons and the keyboard shortcuts do. A drag that's under way would go on from a stack
 // that's no longer there, so each of these puts it back first.
-import widgets/shortcuts { Command }
+import widgets/shortcuts { Command, Keys }
 import ./dragging
 import ./game
 import ./rules/children { Child }
@@ -10,9 +10,13 @@ import ./rules/stack { Tier }
 
 pub type Action = undo | start_over | face_banker | let_go
 
+// A literal would do, but the prover can't tell that it's a shortcut, and the page's claim needs
+// to.
+fn chord(text: Str) -> Keys { Keys.of(text) else panic("that isn't a shortcut") }
+
 pub live keys = [
-  Command { id: Action.undo, label: "Undo", keys: "mod+z" },
-  Command { id: Action.let_go, label: "Cancel a drag", keys: "escape" },
+  Command { id: Action.undo, label: "Undo", keys: chord("mod+z") },
+  Command { id: Action.let_go, label: "Cancel a drag", keys: chord("escape") },
 ].filter(command => command.id != :let_go or dragging.is_dragging)
 
 pub fn run(wanted: Action) {

@@ -1,5 +1,5 @@
 import test_tabs { BrowserTab, css, open_tab, role, wait }
-import ./driver { is_waving, point_at, points_of, pull, speech, stamp }
+import ./driver { earned, is_waving, point_at, points_of, pull, solve, speech, stamp }
 import ./rules/helpers { is_at }
 import ./rules/vector { Vector, at }
 
@@ -130,6 +130,29 @@ test "facing the banker while off balance is a tumble, however many bad moves le
     == "translate(-92 10) rotate(360)"
   tab.click("Climb back up")
   expect is_waving(tab) and tab.value("Lean") == "0"
+}
+
+test "a coat that fits earns nothing if the stack can't stand" {
+  tab = open_tab("/")
+  tab.click("The bow")
+  solve(tab, :bow)
+  tab.click(role(:tab, "Otis"))
+  tab.type("Lean", "48")
+  expect tab.texts(css(".gap b")) == ["11 cm"] and gauge(tab) == ["Off balance!"]
+  if each(true, false) { tab.click("Face the banker") } else { wait(2s) }
+  expect stamp(tab) == ["Three children"] and earned(tab) == [0, 0, 0, 0, 0, 0, 0]
+}
+
+test "children who fall off the chair climb back onto it" {
+  tab = open_tab("/")
+  tab.click("The chair")
+  solve(tab, :sit)
+  seated = tab.attribute(css(".cloth-coat"), "d")
+  tab.click(role(:tab, "Otis"))
+  tab.type("Lean", "80")
+  wait(2s)
+  tab.click("Climb back up")
+  expect tab.attribute(css(".cloth-coat"), "d") == seated
 }
 
 test "a rider can slide off a pair of shoulders, which get a gauge of their own" {

@@ -27,7 +27,15 @@ pub fn Load.is_held(self) -> Bool { @support.left <= @center.x <= @support.right
 
 pub data Balance { bottom: Load, middle: Load, top: Load }
 
+// A rider's support is the shoulders below, as far out as that child can grip.
+spec fn is_gripped_by(load: Load, carrier: Body) -> Bool {
+  (x, grip) = (carrier.shoulders.x, carrier.child.grip)
+  identical(load.support, Span { left: x - grip, right: x + grip })
+}
+
 pub fn Balance.new(skeleton: Skeleton, chair: Chair?) -> Balance {
+  claim is_gripped_by(result.middle, skeleton.bottom) and is_gripped_by(result.top, skeleton.middle)
+
   Skeleton { bottom, middle, top } = skeleton
   Balance {
     bottom: Load {
@@ -41,6 +49,10 @@ pub fn Balance.new(skeleton: Skeleton, chair: Chair?) -> Balance {
 }
 
 pub fn Balance.is_steady(self) -> Bool {
+  claim result == every load in [@bottom, @middle, @top] {
+    load.support.left <= load.center.x <= load.support.right
+  }
+
   @bottom.is_held() and @middle.is_held() and @top.is_held()
 }
 

@@ -1,5 +1,7 @@
-import ./helpers { scrambled }
+import ./helpers { jiggled, scrambled }
 import ./pose { Pose }
+import ./scenes { Scene }
+import ./solutions { solved }
 import ./stack { Stack }
 
 fn balance_of(stack: Stack, chair: Chair? = none) -> Balance { Balance(Skeleton(stack), chair) }
@@ -47,4 +49,77 @@ test "sitting down needs a chair, in the right place" {
 test "the tilt passes 1 just when the stack falls" (stack: Stack, seed: Int) {
   balance = balance_of(scrambled(stack, seed))
   expect balance.is_steady() == (balance.shakiest().tilt().abs() <= 1.0)
+}
+
+test "a child who kneels rests on that knee, whichever it is" {
+  kneeling = Stack(bottom: Pose(near_leg: (90, 90), far_leg: (0, 150)))
+  expect balance_of(kneeling).bottom.support == Span { left: -37.0, right: 17.0 }
+
+  // The near foot is in the air, 14 cm behind the knee, and the far foot is 28 cm ahead of that.
+  support = balance_of(Stack(bottom: Pose(near_leg: (0, 150), far_leg: (90, 90)))).bottom.support
+  expect support.left.is_near(5.0, 0.01) and support.right.is_near(59.0, 0.01)
+}
+
+// The model hangs a weight at the middle of each bone. Each is given as its x and its kilograms.
+fn weights_of(body: Body) -> List<(F64, F64)> {
+  var bones = [(body.hips, body.shoulders, 48.0), (body.head, body.head, 12.0)].list()
+  for (limb, percent) in [
+    (body.near_arm, 3.0),
+    (body.far_arm, 3.0),
+    (body.near_leg, 7.0),
+    (body.far_leg, 7.0),
+  ] {
+    bones.extend([(limb.root, limb.bend, percent), (limb.bend, limb.tip, percent)])
+  }
+
+  bones.map(
+    ((from, to, percent)) => ((from.x + to.x) / 2.0, body.child.kilograms * percent / 100.0)
+  )
+}
+
+// How hard the bodies tip forward about a point.
+fn tipping(bodies: [Body], pivot: F64) -> F64 {
+  bodies.flat_map(weights_of).sum(((x, kilograms)) => (x - pivot) * kilograms)
+}
+
+// Every point that the bottom child could tip about.
+fn pivots_under(body: Body, has_chair: Bool) -> List<F64> {
+  parts = [body.hips, body.near_leg.bend, body.near_leg.tip, body.far_leg.bend, body.far_leg.tip]
+  on_floor = parts.filter(part => part.y <= 11.0).flat_map(part => [part.x - 9.0, part.x + 17.0])
+  rests = if body.lean <= -30 { [body.hips, body.shoulders].list() } else { [body.hips].list() }
+  is_seated = has_chair and rests.any(part => -74.0 <= part.x <= -24.0 and 29.0 <= part.y <= 79.0)
+  if is_seated { on_floor + [-74.0, -24.0] } else { on_floor }
+}
+
+fn pivots_on(carrier: Body) -> List<F64> {
+  [-1.0, 1.0].map(way => carrier.shoulders.x + way * carrier.child.grip)
+}
+
+fn stays_up(bodies: [Body], pivots: [F64]) -> Bool {
+  pivots.any(pivot => tipping(bodies, pivot) >= 0.0)
+    and pivots.any(pivot => tipping(bodies, pivot) <= 0.0)
+}
+
+// Most wild poses fall and most near misses stand, so this tries one of each.
+test "a stack is steady just when a model of weights and pivots stays up" (
+  scene: Scene,
+  start: Stack,
+  seed: Int,
+) {
+  for stack in [scrambled(start, seed), jiggled(solved(scene), seed)] {
+    Skeleton { bottom, middle, top } = Skeleton(stack)
+    balance = balance_of(stack, scene.chair())
+    loads = [
+      (balance.bottom, [bottom, middle, top].list(), pivots_under(bottom, scene == :sit)),
+      (balance.middle, [middle, top].list(), pivots_on(bottom)),
+      (balance.top, [top].list(), pivots_on(middle)),
+    ]
+
+    for (load, bodies, pivots) in loads {
+      expect tipping(bodies, load.center.x).is_near(0.0, 1e-6)
+      expect pivots.min() == load.support.left and pivots.max() == load.support.right
+    }
+
+    expect balance.is_steady() == loads.all(((_, bodies, pivots)) => stays_up(bodies, pivots))
+  }
 }

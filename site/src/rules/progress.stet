@@ -15,6 +15,8 @@ pub fn Progress.stars(self, scene: Scene) -> Int { @bests.get(scene)?.stars else
 // A pose that's as good as the best takes its place, so that the latest one is shown off.
 pub fn Progress.record(edit self, scene: Scene, take best: Best) {
   claim @stars(scene) == max(old @stars(scene), best.stars)
+  claim @bests.get(scene)
+    == if best.stars >= old @stars(scene) { some(best) } else { old @bests.get(scene) }
   claim every other: Scene { other == scene or @bests.get(other) == old @bests.get(other) }
 
   if best.stars >= @stars(scene) { @bests[scene] = best }
