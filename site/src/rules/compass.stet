@@ -41,6 +41,7 @@ data Checked { degrees: Int }
       }
     }
 
+// A lemma learns all of that by naming this. On the table's own type, it would slow every proof.
 const checked = Checked { degrees: 360 }
 
 pub proof fn directions_add_up(from: Int, to: Int) {

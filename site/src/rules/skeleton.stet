@@ -115,6 +115,8 @@ proof fn headings_bend_it(
   claim is_bent(limb, length, spine, swing, fold)
 
   headings_make_an_angle(spine, limb.upper(length), up, swing - 180)
+
+  // The same holds at the elbow or the knee.
   headings_make_an_angle(limb.upper(length), limb.lower(length), heading, fold)
 }
 
