@@ -19,23 +19,36 @@ only been tried in Chromium.
 - **Restack the children** by dragging their rows, and choose whose hand is in each sleeve. Otis has
   the longest arms, and Maud the longest legs and the strongest shoulders.
 - **Keep your balance.** The gauge on the floor shows the weight over the shoes. Nobody falls while
-  you're dragging, and after you let go there are 1.8 seconds to put things right.
+  you're dragging, whether it's a child, a slider or a row, and after you let go there are 1.8 seconds
+  to put things right.
 - **Face the banker.** A widest gap of up to 12 cm earns one star, 9 cm two and 6 cm three. Pass all
   seven scenes, in any order, for an offer. The more stars, the lower its rate.
 
-Ctrl+Z undoes a move, and Escape cancels a drag. The browser keeps each scene's best pose.
+Ctrl+Z undoes a move, and Escape cancels a drag in the picture. The browser keeps each scene's best
+pose.
 
 ## The rules that it keeps
 
 | Rule | Proved | Only tested |
 |-|-|-|
-| Limbs keep their lengths | In every pose, and while tumbling, each spine and each bone of an arm or leg is that child's length, to within rounding, and each limb is attached at the shoulders or hips. This rests on a table of 360 directions, which is checked as the page is built. | That the drawing follows those points. |
-| Joints keep their limits | No pose has a joint outside its limits, and no elbow or knee angle is backwards. A saved pose is checked as it's read. | That an angle bends the drawn limb the right way, and that a drag goes where it's pulled. |
-| Each sleeve holds exactly one hand | Exactly one of the six hands is assigned to each sleeve, and each child is in the stack once. | That the sleeve is drawn round that arm, and the coat over the other hands. |
-| The coat comes only from the poses | Nothing. It holds by construction: `dress` is given the stack alone, which is the order, the angles and the sleeves. | That two scenes draw the same coat for the same pose, and that the cloth covers the children. |
-| The remark is about the place that differs most | Given both outlines as dots, and which dots are outside the other figure, the gap that's chosen is the widest of all, whether it's a lump or a hollow. A remark names the place of the finding that it's given. | Making the dots and telling which are outside, against a model that measures the drawn shapes. Naming the part of the adult that a gap touches. |
-| An unbalanced stack tumbles | Given whether the stack is steady and its widest gap, the verdict is a tumble just when it isn't steady, and otherwise has the stars listed above. | Working out the balance, and falling on time. |
-| Stars aren't lost | Recording a try never lowers a scene's stars, or changes another scene's. | Saving them. |
+| Limbs keep their lengths | In every pose, and while tumbling, each spine, neck and bone of an arm or leg has its own length, to within rounding, and each limb is attached at the shoulders or hips. In the stack, each rider's hips are just above the shoulders below. | That the bottom child rests on the floor, and that the drawing follows those points. |
+| Joints keep their limits | No pose has a joint outside its limits. In the skeleton, each spine leans by the pose's angle, and each shoulder, elbow, hip and knee makes the pose's angle between its two bones, to within rounding. A tumbling child keeps the limits too. Judged by their points, no elbow or knee folds the wrong way. | That the limits are the numbers given below, and that a drag goes where it's pulled. |
+| Each sleeve holds exactly one hand | Exactly one of the six hands is assigned to each sleeve, and each child is in the stack once. Each sleeve is made from the coat's seam and its wearer's arm, and its glove is made at that arm's hand. | That the cloth really runs from the seam to the wrist, and that the coat covers the other four hands. |
+| The coat comes only from the poses | Two stacks with the same order, angles and sleeves get identical outfits. The code that dresses them can't reach an adult or a scene's posture, which the compiler checks. | That the page dresses the stack that it shows, and draws that outfit. That the cloth goes once round the children, and covers them. |
+| The remark is about the place that differs most | Every garment is in the silhouette, under its own name. An outline has just those dots of the garments' edges that no other garment hides. The gap that's found is the widest from a dot that's outside the other figure to that figure's nearest dot, whether it's a lump or a hollow, and is rounded to the nearest centimeter. It's named for the adult's end of it, with a word that suits the garment there, so a sleeve is always the arm and never the hat. A remark names the place of the finding that it's given. | Spacing dots along an edge and telling whether a point is in a shape, against a model that measures the drawn shapes. Which of the coat's seven parts a point is on, against a model of the adult's anatomy, at every dot of every scene. That the page shows the remark. |
+| An unbalanced stack tumbles | A stack is steady just when all three weights are over their supports, and a rider's support is the grip of the shoulders below. Given that and the widest gap, the verdict is a tumble just when it isn't steady, and otherwise has the stars listed above. | Where each weight is, and what the floor and the chair support, against a model of weights and pivots. That the stack falls 1.8 seconds after it's let go, and not while the picture, a slider or a row is being dragged. |
+| Stars aren't lost | Recording a try never lowers a scene's stars, or changes another scene's, and keeps the pose that earned them. The page only forgets them after the player has said yes. | Saving them. |
+
+Some things are checked in other ways:
+
+- The proofs about bones rest on a table of 360 directions. The build checks that each is one unit
+  long, and that they add up as angles do.
+- A saved pose is checked against the joints' limits as it's read.
+- The rules are proved of what they're given. Three tested claims in game.stet check that the page
+  gives them its own stack and scene, and that a verdict is always that of the pose on show. They
+  run after each event in tests and development builds, and aren't proved.
+- A proof says nothing of a call that panics or never ends. The one about saying yes rests on
+  Stet's experimental model of a page.
 
 A test also plays the whole interview with the pointer, and gets three stars in every scene.
 
@@ -46,7 +59,10 @@ A test also plays the whole interview with the pointer, and gets three stars in 
   way. A gap is rounded to whole centimeters before it's shown or judged.
 - The banker remarks all the time, and names the worst place even when he approves. After a tumble
   there's no silhouette, so he says nothing.
-- The near sleeve takes any child's near hand, and the far sleeve any child's far hand.
+- The near sleeve takes any child's near hand, and the far sleeve any child's far hand. Both are sewn
+  on just below the top child's shoulders, and stretch from there.
+- A pointer that's held down anywhere on the children's controls keeps the stack up. A key that's held
+  doesn't, but each change that it makes starts the 1.8 seconds again.
 - A child leans up to 80° either way. A shoulder swings 70° back and 180° forward, and a hip 45° back
   and 140° forward. An elbow or a knee folds up to 150°.
 - A rider's two legs move together. When children change places, the poses stay with the places.
