@@ -1,7 +1,7 @@
 import ./anatomy { could_be_called }
 import ./disguise { dress }
-import ./helpers { jiggled, scrambled }
-import ./pose { Pose }
+import ./helpers { is_at, jiggled, scrambled }
+import ./pose { Joint, Pose }
 import ./scenes { Scene }
 import ./solutions { solved }
 import ./stack { Stack }
@@ -29,6 +29,23 @@ test "a lump is named for the part of the adult that it sticks out of" {
 test "of two lumps, the larger is the one that's found" {
   expect is_lump_at(Stack(middle: Pose(near_arm: (90, 0), far_arm: (-70, 150))), :stomach)
   expect is_lump_at(Stack(middle: Pose(near_arm: (30, 0), far_arm: (-70, 0))), :back)
+}
+
+test "two elbows in the same place are as much of a lump as one" {
+  var stack = solved(:queue)
+  for (joint, degrees) in [
+    (Joint.near_shoulder, 105),
+    (Joint.far_shoulder, 105),
+    (Joint.near_elbow, 150),
+    (Joint.far_elbow, 140),
+  ] {
+    stack.turn(:top, joint, degrees)
+  }
+
+  // Pip's sleeves reach (20, 175), which is nearly 9 cm from the adult's chin and collar.
+  finding = finding_for(stack)
+  expect is_at(finding.difference.gap().stray.point(), 20.0, 175.0, within: 2.0)
+  expect finding.centimeters() == 9
 }
 
 test "a hand that should be there and isn't is a hollow" {
