@@ -32,6 +32,19 @@ pub fn jiggled(take stack: Stack, seed: Int) -> Stack {
   stack
 }
 
+// Gives one child both sleeves, and lines up the tops of everyone's near and far limbs. The two
+// sides' garments then share stretches of edge, which random angles almost never make them do.
+pub fn lined_up(take stack: Stack) -> Stack {
+  stack.put_in_sleeve(:far, stack.wearer(:near))
+  for tier in Tier.all {
+    pose = stack.pose(tier)
+    stack.turn(tier, :far_shoulder, pose.angle(:near_shoulder))
+    stack.turn(tier, :far_hip, pose.angle(:near_hip))
+  }
+
+  stack
+}
+
 // How many times a shape's edge goes anticlockwise round a point.
 pub fn laps(shape: Shape, point: Vector) -> Int {
   var degrees = 0.0

@@ -1,11 +1,12 @@
 import ./anatomy { could_be_called }
 import ./disguise { dress }
-import ./helpers { is_at, jiggled, scrambled }
+import ./helpers { is_at, jiggled, lined_up, scrambled }
 import ./pose { Joint, Pose }
 import ./scenes { Scene }
+import ./shape { Shape }
 import ./solutions { solved }
 import ./stack { Stack }
-import ./vector { Vector }
+import ./vector { Vector, along }
 
 fn upright() -> Figure { Figure(Posture {}) }
 
@@ -62,33 +63,65 @@ test "a real adult differs from himself by no more than rounding" {
 }
 
 // This model knows nothing of outlines or dots. It measures to the polygons' own sides.
-fn distance_outside(point: Vector, other: Silhouette) -> F64 {
-  if other.pieces.any(piece => piece.shape.contains(point)) { return 0.0 }
-
+fn distance_to_sides(point: Vector, shape: Shape) -> F64 {
   var least = F64.infinity()
-  for piece in other.pieces {
-    corners = piece.shape.corners
-    for index, from in corners {
-      side = corners[(index + 1) % corners.size] - from
-      offset = point - from
-      share = (offset.x * side.x + offset.y * side.y) / max(side.length().powi(2), 1e-12)
-      least = min(least, point.distance_to(from + side * share.clamp(0.0, 1.0)))
-    }
+  for index, from in shape.corners {
+    side = shape.corners[(index + 1) % shape.corners.size] - from
+    offset = point - from
+    share = (offset.x * side.x + offset.y * side.y) / max(side.length().powi(2), 1e-12)
+    least = min(least, point.distance_to(from + side * share.clamp(0.0, 1.0)))
   }
 
   least
+}
+
+fn distance_outside(point: Vector, other: Silhouette) -> F64 {
+  if other.pieces.any(piece => piece.shape.contains(point)) { return 0.0 }
+
+  other.pieces.map(piece => distance_to_sides(point, piece.shape)).min() else panic("it has pieces")
+}
+
+fn is_buried(point: Vector, under: Silhouette) -> Bool {
+  under.pieces.any(
+    piece => piece.shape.contains(point) and distance_to_sides(point, piece.shape) > 0.1
+  )
 }
 
 fn furthest_outside(one: Silhouette, other: Silhouette) -> F64 {
   var furthest = 0.0
   for piece in one.pieces {
     for point in piece.shape.dotted(1.0) {
-      is_buried = one.pieces.any(cover => cover != piece and cover.shape.contains(point))
-      if not is_buried { furthest = max(furthest, distance_outside(point, other)) }
+      if not is_buried(point, one) { furthest = max(furthest, distance_outside(point, other)) }
     }
   }
 
   furthest
+}
+
+// The places in the open air, just off the drawn shapes, that have no dot of the outline near them.
+fn breaks_in(silhouette: Silhouette) -> List<Vector> {
+  around = silhouette.pieces.flat_map(piece => piece.shape.dotted(3.0)).flat_map(point => {
+    [0.0, 90.0, 180.0, 270.0].map(heading => point + along(heading, 1.5))
+  })
+
+  around.filter(point => {
+    clearance = distance_outside(point, silhouette)
+    clearance > 1.0
+      and silhouette.edge.all(each => each.dot.point().distance_to(point) > clearance + 2.0)
+  })
+}
+
+test "whatever the pose, the outline has no break, even where garments lie along each other" (
+  start: Stack,
+  seed: Int,
+) {
+  set_time_limit(120s)
+  stack = scrambled(start, seed)
+  for posed in [stack, lined_up(stack)] { expect breaks_in(Silhouette(dress(posed))) == [] }
+}
+
+test "no adult's outline has a break" {
+  expect breaks_in(Figure(each(Scene.all).posture()).silhouette) == []
 }
 
 fn expect_true_finding(stack: Stack, scene: Scene) {
@@ -115,7 +148,8 @@ test "in any scene, the finding is where the drawn shapes differ most, and is na
   seed: Int,
 ) {
   set_time_limit(120s)
-  expect_true_finding(scrambled(start, seed), scene)
+  stack = scrambled(start, seed)
+  for posed in [stack, lined_up(stack)] { expect_true_finding(posed, scene) }
 }
 
 // A wild pose has one huge gap. Here many small ones compete, and stars depend on the answer.
