@@ -1,6 +1,10 @@
 // A closed polygon, which is one piece of a silhouette.
 import ./vector { Vector, at }
 
+// A curve's straight sides cut it by up to a millimeter, so two tracings of one curve weave in and
+// out of each other by that much. This has to be more.
+const margin = 0.2
+
 pub type Shape { pub readonly corners: List<Vector>, low: Vector, high: Vector }
 
 pub fn Shape.new(take corners: List<Vector>) -> Shape {
@@ -28,6 +32,12 @@ pub fn Shape.contains(self, point: Vector) -> Bool {
   }
 
   is_inside
+}
+
+// Whether a point is inside and clear of the edge.
+pub fn Shape.surrounds(self, point: Vector) -> Bool {
+  nudges = [at(-margin, 0.0), at(margin, 0.0), at(0.0, -margin), at(0.0, margin)]
+  nudges.all(nudge => @contains(point + nudge))
 }
 
 // Points at even steps along the edge.

@@ -19,8 +19,9 @@ pub type Silhouette { pub readonly pieces: List<Piece>, pub readonly edge: List<
   // No such dot is left out, unless its piece is a copy of an earlier one.
   claim are_traced(@pieces.size, @pieces, @edge)
 
+// Two pieces that share a stretch of edge don't hide it from each other.
 spec fn shows(point: Vector, piece: Piece, pieces: [Piece]) -> Bool {
-  every other in pieces { other == piece or not other.shape.contains(point) }
+  every other in pieces { other == piece or not other.shape.surrounds(point) }
 }
 
 spec fn is_traced(points: [Vector], piece: Piece, pieces: [Piece], edge: [EdgeDot]) -> Bool {
@@ -56,7 +57,7 @@ pub fn Silhouette.new(outfit: Outfit) -> Silhouette {
     for done, point in points {
       invariant are_traced(index, pieces, edge) and is_traced(points[..done], piece, pieces, edge)
 
-      if not covers(others, point) {
+      if not others.any(other => other.shape.surrounds(point)) {
         edge.push(EdgeDot { dot: Dot(point), garment: piece.garment })
       }
     }
