@@ -1,5 +1,7 @@
 import test_tabs { css, open_tab, role }
-import ./driver { is_waving, otis_hand, point_at, points_of, pull, speech, waving }
+import ./driver {
+  is_waving, on_lean, otis_hand, point_at, point_at_lean, points_of, pull, speech, waving,
+}
 import ./rules/helpers { is_at }
 import ./rules/vector { at }
 
@@ -79,4 +81,26 @@ test "a second finger is ignored, and an interrupted touch is put back" {
   expect is_at(otis_hand(tab), 4.0, 90.0, within: 1.0)
   tab.cancel_touch()
   expect is_waving(tab) and tab.is_disabled("Undo")
+}
+
+test "Lean can be dragged past the hips' limit and back, and the legs come back too" {
+  tab = open_tab("/")
+  tab.click(role(:tab, "Maud"))
+  point_at_lean(tab, 0.0)
+  tab.pointer_down()
+  for degrees in [-80.0, 0.0] { point_at_lean(tab, degrees) }
+  tab.pointer_up()
+  expect ["Lean", "Near hip", "Far hip"].map(slider => tab.value(slider)) == ["0", "0", "0"]
+}
+
+test "a touch on a slider that's interrupted can be undone" {
+  tab = open_tab("/")
+  tab.click(role(:tab, "Maud"))
+  (from, to) = (on_lean(tab, 0.0), on_lean(tab, 20.0))
+  tab.finger_down("Lean", from.x, from.y)
+  tab.finger_move("Lean", to.x, to.y)
+  tab.cancel_touch()
+  expect tab.value("Lean") != "0" and tab.is_enabled("Undo")
+  tab.click("Undo")
+  expect tab.value("Lean") == "0"
 }

@@ -26,6 +26,17 @@ pub fn pull(tab: BrowserTab, from: Vector, to: Vector) {
   tab.pointer_up()
 }
 
+// A point on the Lean slider, which runs from -80° to 80°.
+pub fn on_lean(tab: BrowserTab, degrees: F64) -> Vector {
+  box = tab.bounding_box("Lean")
+  at(box.width * (degrees + 80.0) / 160.0, box.height / 2.0)
+}
+
+pub fn point_at_lean(tab: BrowserTab, degrees: F64) {
+  spot = on_lean(tab, degrees)
+  tab.point_at("Lean", spot.x, spot.y)
+}
+
 // Where Otis's near hand starts, and where it's drawn now.
 pub const waving = at(46.3, 136.0)
 

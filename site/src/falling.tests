@@ -1,7 +1,9 @@
 import test_tabs { BrowserTab, css, open_tab, role, wait }
-import ./driver { earned, is_waving, point_at, points_of, pull, solve, speech, stamp }
+import ./driver {
+  earned, is_waving, on_lean, point_at, point_at_lean, points_of, pull, solve, speech, stamp,
+}
 import ./rules/helpers { is_at }
-import ./rules/vector { Vector, at }
+import ./rules/vector { at }
 
 with test_tabs
 
@@ -58,17 +60,6 @@ fn expect_no_fall(tab: BrowserTab) {
   wait(3s)
   expect gauge(tab) == ["Off balance!"] and not has_fallen(tab)
   expect tab.count(css(".teetering")) == 0
-}
-
-// A point on the Lean slider, which runs from -80° to 80°.
-fn on_lean(tab: BrowserTab, degrees: F64) -> Vector {
-  box = tab.bounding_box("Lean")
-  at(box.width * (degrees + 80.0) / 160.0, box.height / 2.0)
-}
-
-fn point_at_lean(tab: BrowserTab, degrees: F64) {
-  spot = on_lean(tab, degrees)
-  tab.point_at("Lean", spot.x, spot.y)
 }
 
 test "nobody falls while a head is held, and the time runs from letting go" {
