@@ -26,6 +26,9 @@ pub live is_dragging = @grip is not none
 pub live is_holding = @is_dragging or not @on_controls.is_empty()
 pub live lit: Handle? = if @grip is some(held) { held.handle } else { @hovered }
 
+// Once everything has been let go, each change is one that Undo knows of.
+tested claim @is_holding or not game.is_mid_gesture
+
 pub fn press(event: PointerEvent, point: Vector) {
   if event.button != 0 or @grip is not none or game.has_fallen { return }
 

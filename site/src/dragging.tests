@@ -1,9 +1,9 @@
-import test_tabs { css, open_tab, role }
+import test_tabs { BrowserTab, css, open_tab, role }
 import ./driver {
   is_waving, on_lean, otis_hand, point_at, point_at_lean, points_of, pull, speech, waving,
 }
 import ./rules/helpers { is_at }
-import ./rules/vector { at }
+import ./rules/vector { Vector, at }
 
 with test_tabs
 
@@ -103,4 +103,57 @@ test "a touch on a slider that's interrupted can be undone" {
   expect tab.value("Lean") != "0" and tab.is_enabled("Undo")
   tab.click("Undo")
   expect tab.value("Lean") == "0"
+}
+
+type Draggable = part(Vector) | slider(child: Text, label: Text)
+
+const draggables: List<Draggable> = [
+  :part(waving),
+  :part(at(10.7, 106.0)),
+  :part(at(0.0, 61.0)),
+  :slider("Maud", "Lean"),
+  :slider("Otis", "Lean"),
+  :slider("Otis", "Near shoulder"),
+]
+
+// Moves the pointer to a share of the way across the children, or along the slider.
+fn Draggable.move_to(self, tab: BrowserTab, share: F64) {
+  match self {
+    :part(start) => point_at(tab, at(share * 200.0 - 100.0, start.y - 10.0))
+    :slider(_, label) => {
+      box = tab.bounding_box(label)
+      tab.point_at(label, box.width * share, box.height / 2.0)
+    }
+  }
+}
+
+fn Draggable.drag_through(self, tab: BrowserTab, shares: [F64]) {
+  match self {
+    :part(start) => point_at(tab, start)
+    :slider(child, _) => {
+      tab.click(role(:tab, child))
+      @move_to(tab, 0.5)
+    }
+  }
+
+  tab.pointer_down()
+  for share in shares { @move_to(tab, share) }
+}
+
+fn coat(tab: BrowserTab) -> Text? { tab.attribute(css(".cloth-coat"), "d") }
+
+test "whatever is dragged, only where it's let go matters, and it's one step to undo" {
+  set_time_limit(120s)
+  (tab, held) = (open_tab("/"), each(draggables))
+  before = coat(tab)
+  var coats = List<Text?>()
+  for shares in [[0.55].list(), [0.01, 0.99, 0.55].list(), [0.99, 0.01, 0.55].list()] {
+    held.drag_through(tab, shares)
+    tab.pointer_up()
+    coats.push(coat(tab))
+    tab.click("Undo")
+    expect coat(tab) == before and tab.is_disabled("Undo")
+  }
+
+  expect coats[0] != before and coats.all(after => after == coats[0])
 }

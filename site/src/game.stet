@@ -39,6 +39,7 @@ pub live balance = Balance(@skeleton, @scene.chair())
 pub live prospect = judge(@balance.is_steady(), @gap)
 pub live has_fallen = @ruling is some(:tumbled)
 pub live can_undo = @history.can_undo()
+pub live is_mid_gesture = @before_gesture is not none
 
 // The rules are proved of what they're given. These check, after each event of every test, that
 // they're given this stack and this scene, and that a verdict never outlasts its pose.
