@@ -4,7 +4,7 @@ import widgets/shortcuts { Command, Keys }
 import ./dragging
 import ./game
 import ./rules/children { Child }
-import ./rules/pose { Joint, Side }
+import ./rules/pose { Side }
 import ./rules/scenes { Scene }
 import ./rules/stack { Tier }
 
@@ -47,11 +47,4 @@ pub fn give_sleeve(sleeve: Side, child: Child) {
   var next = game.stack
   next.put_in_sleeve(sleeve, child)
   game.change(next)
-}
-
-pub fn slide(tier: Tier, joint: Joint, degrees: Int) {
-  dragging.cancel()
-  var next = game.stack
-  if joint == :lean { next.lean(tier, degrees) } else { next.turn(tier, joint, degrees) }
-  game.preview(next)
 }

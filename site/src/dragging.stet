@@ -2,7 +2,8 @@
 import browser
 import ./game
 import ./rules/handles { Handle }
-import ./rules/stack { Stack }
+import ./rules/pose { Joint }
+import ./rules/stack { Stack, Tier }
 import ./rules/vector { Vector }
 
 // How near to a handle, in centimeters, a press has to be.
@@ -22,12 +23,17 @@ var hovered: Handle? = none
 // The pointers that are down on the sliders or the children's rows, which do their own dragging.
 var on_controls = Set<Int>()
 
+// The slider that one of those pointers has moved.
+data Slider { tier: Tier, joint: Joint }
+
+var sliding: Slider? = none
+
 pub live is_dragging = @grip is not none
 pub live is_holding = @is_dragging or not @on_controls.is_empty()
 pub live lit: Handle? = if @grip is some(held) { held.handle } else { @hovered }
 
 // Once everything has been let go, each change is one that Undo knows of.
-tested claim @is_holding or not game.is_mid_gesture
+tested claim @is_holding or game.before_gesture is none
 
 pub fn press(event: PointerEvent, point: Vector) {
   if event.button != 0 or @grip is not none or game.has_fallen { return }
@@ -35,7 +41,7 @@ pub fn press(event: PointerEvent, point: Vector) {
   game.resume()
   reach = if event.touch { finger_reach } else { mouse_reach }
   handle = handles.nearest(game.skeleton, point, reach) else return
-  game.finish_gesture()
+  finish_slide()
   offset = handle.position(game.skeleton) - point
   @grip = Grip { pointer: event.id, handle, start: game.stack, pressed_at: point, offset }
 }
@@ -76,6 +82,29 @@ pub fn cancel() {
 
 pub fn leave() { @hovered = none }
 
+// As in the picture, each move of a drag starts from the stack as it was before. A key has no
+// drag, so each press of one is a whole gesture.
+pub fn slide(tier: Tier, joint: Joint, degrees: Int) {
+  cancel()
+  slider = Slider { tier, joint }
+  if @sliding != slider { finish_slide() }
+  @sliding = slider
+
+  var next = game.before_gesture else game.stack
+  if joint == :lean { next.lean(tier, degrees) } else { next.turn(tier, joint, degrees) }
+  game.preview(next)
+  if @on_controls.is_empty() { finish_slide() }
+}
+
+fn finish_slide() {
+  if @sliding.take() is not none { game.finish_gesture() }
+}
+
+fn let_go_of_controls(pointer: Int) {
+  @on_controls.swap_remove(pointer)
+  if @on_controls.is_empty() { finish_slide() }
+}
+
 // A row keeps its press from bubbling, so this listens on the way down. A control can be let go
 // anywhere, so it's the window that listens for that.
 pub fn watch_controls(panel: HTMLElement) {
@@ -83,6 +112,6 @@ pub fn watch_controls(panel: HTMLElement) {
     down => if down.button == 0 { @on_controls.add(down.pointer_id) },
     capture: true,
   )
-  window.on_pointerup(up => @on_controls.swap_remove(up.pointer_id), capture: true)
-  window.on_pointercancel(lost => @on_controls.swap_remove(lost.pointer_id), capture: true)
+  window.on_pointerup(up => let_go_of_controls(up.pointer_id), capture: true)
+  window.on_pointercancel(lost => let_go_of_controls(lost.pointer_id), capture: true)
 }

@@ -27,7 +27,7 @@ var drafts = Map<Scene, Stack>()
 var history = undo.History<Stack>.new()
 
 // The stack as it was when a drag began, which makes the whole drag one step to undo.
-var before_gesture: Stack? = none
+pub var before_gesture: Stack? = none
 
 pub live skeleton = Skeleton(@stack)
 pub live outfit = disguise.dress(@stack)
@@ -39,7 +39,6 @@ pub live balance = Balance(@skeleton, @scene.chair())
 pub live prospect = judge(@balance.is_steady(), @gap)
 pub live has_fallen = @ruling is some(:tumbled)
 pub live can_undo = @history.can_undo()
-pub live is_mid_gesture = @before_gesture is not none
 
 // The rules are proved of what they're given. These check, after each event of every test, that
 // they're given this stack and this scene, and that a verdict never outlasts its pose.

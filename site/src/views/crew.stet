@@ -112,8 +112,7 @@ view Sliders(child: Child) {
           min={joint.low}
           max={joint.high}
           value={degrees}
-          on.input={commands.slide(@tier, joint, value)}
-          on.change={game.finish_gesture()}
+          on.input={dragging.slide(@tier, joint, value)}
         />
       </label>
     }
