@@ -105,6 +105,20 @@ test "a touch on a slider that's interrupted can be undone" {
   expect tab.value("Lean") == "0"
 }
 
+test "Escape puts a slider back" {
+  tab = open_tab("/")
+  tab.click(role(:tab, "Maud"))
+  point_at_lean(tab, 0.0)
+  tab.pointer_down()
+  point_at_lean(tab, 20.0)
+  expect tab.value("Lean") != "0"
+  tab.press("escape")
+  point_at_lean(tab, 30.0)
+  expect tab.value("Lean") == "0"
+  tab.pointer_up()
+  expect tab.value("Lean") == "0" and is_waving(tab) and tab.is_disabled("Undo")
+}
+
 type Draggable = part(Vector) | slider(child: Text, label: Text)
 
 const draggables: List<Draggable> = [
