@@ -171,3 +171,22 @@ test "whatever is dragged, only where it's let go matters, and it's one step to 
 
   expect coats[0] != before and coats.all(after => after == coats[0])
 }
+
+test "whatever is dragged, Escape or Undo takes back that whole drag, and the next one works" {
+  set_time_limit(120s)
+  (tab, held) = (open_tab("/"), each(draggables))
+  tab.click("Maud in the far sleeve")
+  before = coat(tab)
+  for key in ["escape", "ctrl+z"] {
+    held.drag_through(tab, [0.6])
+    expect coat(tab) != before
+    tab.press(key)
+    expect coat(tab) == before
+    held.move_to(tab, 0.7)
+    tab.pointer_up()
+    expect coat(tab) == before
+  }
+
+  tab.click("Undo")
+  expect coat(tab) != before and tab.is_disabled("Undo")
+}
