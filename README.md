@@ -24,7 +24,7 @@ only been tried in Chromium.
 - **Face the banker.** A widest gap of up to 12 cm earns one star, 9 cm two and 6 cm three. Pass all
   seven scenes, in any order, for an offer. The more stars, the lower its rate.
 
-Ctrl+Z undoes a move, and Escape cancels a drag in the picture. The browser keeps each scene's best
+Ctrl+Z undoes a move, and Escape cancels a drag. The browser keeps each scene's best
 pose.
 
 ## The rules that it keeps

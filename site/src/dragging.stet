@@ -28,8 +28,11 @@ data Slider { tier: Tier, joint: Joint }
 
 var sliding: Slider? = none
 
-pub live is_dragging = @grip is not none
-pub live is_holding = @is_dragging or not @on_controls.is_empty()
+// The browser goes on dragging a slider that has been put back, so it's ignored until it's let go.
+var abandoned: Slider? = none
+
+pub live is_dragging = @grip is not none or @sliding is not none
+pub live is_holding = @grip is not none or not @on_controls.is_empty()
 pub live lit: Handle? = if @grip is some(held) { held.handle } else { @hovered }
 
 // Once everything has been let go, each change is one that Undo knows of.
@@ -77,7 +80,11 @@ pub fn interrupt(event: PointerEvent) {
 
 // Puts back whatever is being dragged.
 pub fn cancel() {
-  if @grip.take() is not none { game.cancel_gesture() }
+  if not @is_dragging { return }
+
+  @grip = none
+  if @sliding.take() is some(slider) { @abandoned = slider }
+  game.cancel_gesture()
 }
 
 pub fn leave() { @hovered = none }
@@ -85,8 +92,9 @@ pub fn leave() { @hovered = none }
 // As in the picture, each move of a drag starts from the stack as it was before. A key has no
 // drag, so each press of one is a whole gesture.
 pub fn slide(tier: Tier, joint: Joint, degrees: Int) {
-  cancel()
   slider = Slider { tier, joint }
+  if @abandoned == slider { return }
+  if @grip is not none { cancel() }
   if @sliding != slider { finish_slide() }
   @sliding = slider
 
@@ -101,8 +109,10 @@ fn finish_slide() {
 }
 
 fn let_go_of_controls(pointer: Int) {
-  @on_controls.swap_remove(pointer)
-  if @on_controls.is_empty() { finish_slide() }
+  if not @on_controls.swap_remove(pointer) { return }
+
+  finish_slide()
+  @abandoned = none
 }
 
 // A row keeps its press from bubbling, so this listens on the way down. A control can be let go

@@ -190,3 +190,16 @@ test "whatever is dragged, Escape or Undo takes back that whole drag, and the ne
   tab.click("Undo")
   expect coat(tab) != before and tab.is_disabled("Undo")
 }
+
+test "a slider that's been let go keeps its move, though another finger still rests on the controls" {
+  tab = open_tab("/")
+  tab.click(role(:tab, "Maud"))
+  (from, to) = (on_lean(tab, 0.0), on_lean(tab, 10.0))
+  tab.finger_down(css(".whole span"), 100.0, 2.0)
+  tab.finger_down("Lean", from.x, from.y, finger: 2)
+  tab.finger_move("Lean", to.x, to.y, finger: 2)
+  tab.finger_up(finger: 2)
+  moved = tab.value("Lean")
+  tab.press("escape")
+  expect moved != "0" and tab.value("Lean") == moved and tab.is_enabled("Undo")
+}
