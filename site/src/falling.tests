@@ -111,6 +111,17 @@ test "nobody falls while a child's row is dragged" {
   expect_fall_on_time(tab)
 }
 
+test "nobody falls while a child's row is moved by the keys" {
+  tab = open_tab("/")
+  pull(tab, mauds_head, far_forward)
+  tab.press_in("Move Pip", "space")
+  tab.press("down")
+  expect_no_fall(tab)
+  tab.press("space")
+  expect tab.texts(css(".who b")) == ["Otis", "Pip", "Maud"]
+  expect_fall_on_time(tab)
+}
+
 test "facing the banker while off balance is a tumble, however many bad moves led there" {
   tab = open_tab("/")
   tab.click(role(:tab, "Maud"))
