@@ -122,6 +122,16 @@ test "nobody falls while a child's row is moved by the keys" {
   expect_fall_on_time(tab)
 }
 
+test "however a row is picked up, nobody falls until it's put down or left, and then they do" {
+  set_time_limit(120s)
+  tab = open_tab("/")
+  pull(tab, mauds_head, far_forward)
+  each(tab.press_in("Move Pip", "space"), tab.click("Move Pip"), tab.tap("Move Pip"))
+  expect_no_fall(tab)
+  each(tab.press("space"), tab.press("escape"), tab.click(role(:tab, "Otis")), tab.click(css("h2")))
+  expect_fall_on_time(tab)
+}
+
 test "facing the banker while off balance is a tumble, however many bad moves led there" {
   tab = open_tab("/")
   tab.click(role(:tab, "Maud"))
