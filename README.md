@@ -61,8 +61,9 @@ A test also plays the whole interview with the pointer, and gets three stars in 
   there's no silhouette, so he says nothing.
 - The near sleeve takes any child's near hand, and the far sleeve any child's far hand. Both are sewn
   on just below the top child's shoulders, and stretch from there.
-- A pointer that's held down anywhere on the children's controls keeps the stack up. A key that's held
-  doesn't, but each change that it makes starts the 1.8 seconds again.
+- A pointer that's held down anywhere on the children's controls keeps the stack up, and so does a row
+  that's been picked up by a key or a tap. A key on a slider doesn't, but each change that it makes
+  starts the 1.8 seconds again, and is one step to undo.
 - A child leans up to 80° either way. A shoulder swings 70° back and 180° forward, and a hip 45° back
   and 140° forward. An elbow or a knee folds up to 150°.
 - A rider's two legs move together. When children change places, the poses stay with the places.
@@ -73,7 +74,7 @@ A test also plays the whole interview with the pointer, and gets three stars in 
 
 - site/src/rules/ has no vars or views. A `stack` of poses becomes a `skeleton`, which `disguise`
   dresses by rolling a ball around the children (`cloth`). `inspection` compares that with the `adult`.
-- site/src/ has the state: `game`, `dragging`, `falling`, `savings` and `sound`.
+- site/src/ has the state: `game`, `dragging`, `seating`, `falling`, `savings` and `sound`.
 - site/src/views/ draws it, each file with its own style sheet.
 
 The page uses Stet's look, icons, tabs, dialog, shortcuts, extra/sortable and extra/undo. It leaves

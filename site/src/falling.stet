@@ -2,6 +2,7 @@
 // falls.
 import ./dragging
 import ./game
+import ./seating
 
 const time_to_rescue = 1800ms
 const fall_milliseconds = 850.0
@@ -9,8 +10,8 @@ const fall_milliseconds = 850.0
 // This runs from 0 to 1 as the children fall.
 pub var progress = 0.0
 
-pub live is_teetering =
-  game.ruling is none and not game.balance.is_steady() and not dragging.is_holding
+live is_held_up = dragging.is_holding or seating.is_row_lifted
+pub live is_teetering = game.ruling is none and not game.balance.is_steady() and not @is_held_up
 
 task teeter {
   run while @is_teetering

@@ -1,13 +1,13 @@
 // The controls for who sits where and who wears the sleeves, and a slider for every joint.
 import browser
-import extra/sortable { Sortable }
+import extra/sortable
 import widgets/tabs
 import ../commands
 import ../dragging
 import ../game
 import ../rules/children { Child }
 import ../rules/pose { Joint, Side }
-import ../rules/stack { Tier }
+import ../seating
 import ./kids { Face }
 
 pub view Crew() {
@@ -31,23 +31,14 @@ pub view Crew() {
 }
 
 view Seating() {
-  live top_down = Tier.all.reversed().map(tier => game.stack.child(tier))
-
   <div class="legend" aria-hidden="true">
     <span>"Drag to restack"</span>
     <span>"Near sleeve"</span>
     <span>"Far sleeve"</span>
   </div>
-  <Sortable
-    class="seating"
-    items={@top_down}
-    id={child => child}
-    name={child => child.title}
-    label="The stack, from the top"
-    on.move={commands.seat(value.id, Tier.all.reversed()[value.to.index])}
-  >
+  <sortable.Column class="seating" board={seating.board} index={0} label="The stack, from the top">
     view row(child) { <Seat child={child}/> }
-  </Sortable>
+  </sortable.Column>
   <p class="how">
     "In the picture, drag a dot to bend a limb, or a head to lean. "
     <span class="too-much">"Red"</span>" is too much coat, and "
