@@ -236,7 +236,7 @@ fn hips_over_floor(child: Child, pose: Pose) -> Vector {
 fn seat(carrier: Body) -> Vector { at(carrier.shoulders.x - 2.0, carrier.shoulders.y + 7.0) }
 
 // A rider grips with both legs together, so the far one does what the near one does.
-fn riding(take pose: Pose) -> Pose {
+pub fn riding(take pose: Pose) -> Pose {
   claim result.angle(:far_hip) == pose.angle(:near_hip)
   claim result.angle(:far_knee) == pose.angle(:near_knee)
   claim every joint: Joint {

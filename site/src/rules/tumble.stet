@@ -1,6 +1,6 @@
 // Where everyone is, partway through falling out of the coat.
 import ./pose { Joint, Pose }
-import ./skeleton { Body, Skeleton, is_posed, is_true_to_size }
+import ./skeleton { Body, Skeleton, is_posed, is_true_to_size, riding }
 import ./stack { Stack, Tier }
 import ./vector { Vector, at }
 
@@ -10,13 +10,14 @@ pub data Faller { body: Body, hips: Vector, spin: Int }
 // `progress` runs from 0, in the stack, to 1, on the floor.
 pub fn faller(stack: Stack, tier: Tier, is_forward: Bool, progress: F64) -> Faller {
   claim is_true_to_size(result.body, stack.child(tier))
-  claim any pose: Pose { is_posed(result.body, pose) }
+  claim any allowed: Pose { is_posed(result.body, allowed) }
 
   start = Skeleton(stack).body(tier).hips
+  pose = if tier == :bottom { stack.pose(tier) } else { riding(stack.pose(tier)) }
   way = if is_forward { 1 } else { -1 }
   landing = at(F64(way * (Int(tier) - 1) * 62 + way * 26 - 4), 10.0)
   Faller {
-    body: Body(stack.child(tier), blend(stack.pose(tier), sprawl(tier), progress), Vector {}),
+    body: Body(stack.child(tier), blend(pose, sprawl(tier), progress), Vector {}),
     hips: thrown(start, landing, progress),
     spin: if tier == :bottom { 0 } else { (progress * 360.0).to_int_clamped(0, 360) * way },
   }
