@@ -33,11 +33,11 @@ pose.
 |-|-|-|
 | Limbs keep their lengths | In every pose, and while tumbling, each spine, neck and bone of an arm or leg has its own length, to within rounding, and each limb is attached at the shoulders or hips. In the stack, each rider's hips are just above the shoulders below. | That the bottom child rests on the floor, and that the drawing follows those points. |
 | Joints keep their limits | No pose has a joint outside its limits. In the skeleton, each spine leans by the pose's angle, and each shoulder, elbow, hip and knee makes the pose's angle between its two bones, to within rounding. A tumbling child keeps the limits too. Judged by their points, no elbow or knee folds the wrong way. | That the limits are the numbers given below, and that a drag goes where it's pulled. |
-| Each sleeve holds exactly one hand | Exactly one of the six hands is assigned to each sleeve, and each child is in the stack once. Each sleeve is made from the coat's seam and its wearer's arm, and its glove is made at that arm's hand. | That the cloth really runs from the seam to the wrist, and that the coat covers the other four hands. |
+| Each sleeve holds exactly one hand | Exactly one of the six hands is assigned to each sleeve, and each child is in the stack once. Each sleeve is made from the coat's seam and its wearer's arm, and its glove is made at that arm's hand. | That the cloth really runs from the seam to the wrist, that the glove's shape is round that hand, and that the coat covers the other four hands. |
 | The coat comes only from the poses | Two stacks with the same order, angles and sleeves get identical outfits. The code that dresses them can't reach an adult or a scene's posture, which the compiler checks. | That the page dresses the stack that it shows, and draws that outfit. That the cloth goes once round the children, and covers them. |
-| The remark is about the place that differs most | Every garment is in the silhouette, under its own name. An outline has just those dots of the garments' edges that aren't more than 2 mm inside another garment. The gap that's found is the widest from a dot that's outside the other figure to that figure's nearest dot, whether it's a lump or a hollow, and is rounded to the nearest centimeter. It's named for the adult's end of it, with a word that suits the garment there, so a sleeve is always the arm and never the hat. A remark names the place of the finding that it's given. | Spacing dots along an edge and telling whether a point is in a shape, against a model that measures the drawn shapes, and that an outline has no break. Which of the coat's seven parts a point is on, against a model of the adult's anatomy, at every dot of every scene. That the page shows the remark. |
+| The remark is about the place that differs most | Every garment is in the silhouette, under its own name. An outline has just those dots of the garments' edges that aren't more than 2 mm inside another garment. The gap that's found is the widest from a dot that's outside the other figure to that figure's nearest dot, whether it's a lump or a hollow, and is rounded to the nearest centimeter. It's named for the adult's end of it, with a word that suits the garment there, so a sleeve is always the arm and never the hat. A remark names the place of the finding that it's given. | Spacing dots along an edge and telling whether a point is in a shape, against a model that measures the drawn shapes, and that an outline has no break. Which of the coat's seven parts a point is on, against a model of the adult's anatomy, at every dot of every scene. That the rest of the remark suits a lump or a hollow, and that the page shows it. |
 | An unbalanced stack tumbles | A stack is steady just when all three weights are over their supports, and a rider's support is the grip of the shoulders below. Given that and the widest gap, the verdict is a tumble just when it isn't steady, and otherwise has the stars listed above. | Where each weight is, and what the floor and the chair support, against a model of weights and pivots. That the stack falls 1.8 seconds after it's let go, and not while the picture, a slider or a row is being dragged. |
-| Stars aren't lost | Recording a try never lowers a scene's stars, or changes another scene's, and keeps the pose that earned them. The page only forgets them after the player has said yes. | Saving them. |
+| Stars aren't lost | Recording a try never lowers a scene's stars, or changes another scene's, and keeps the pose that earned them. Only the two functions that record a try and forget everything can write the stars, and the second is only called after a yes in a dialog. | That recording a try saves that result and nothing else, and which dialog asks. |
 
 Some things are checked in other ways:
 
@@ -46,7 +46,8 @@ Some things are checked in other ways:
 - A saved pose is checked against the joints' limits as it's read.
 - The rules are proved of what they're given. Three tested claims in game.stet check that the page
   gives them its own stack and scene, and that a verdict is always that of the pose on show. They
-  run after each event in tests and development builds, and aren't proved.
+  run after each event in tests and development builds, and aren't proved. Nor is the one in
+  dragging.stet, that every drag has reached Undo once nothing is held.
 - A proof says nothing of a call that panics or never ends. The one about saying yes rests on
   Stet's experimental model of a page.
 

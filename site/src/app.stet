@@ -2,13 +2,15 @@ import widgets/dialog
 import widgets/shortcuts
 import ./commands
 import ./savings
+import ./sound
 import ./views/agenda { Agenda }
 import ./views/form { Form }
 import ./views/offer { Offer }
 import ./views/stage { Stage }
 
-// Stars are only ever forgotten after a yes.
+// Only recording a try and forgetting them all can write the stars, and forgetting needs a yes.
 claim before savings.forget() { dialog.confirm returned true }
+claim never uses Storage.set except [savings.record, savings.forget, sound.toggle]
 
 view Page() {
   var listener = shortcuts.Listener()

@@ -18,8 +18,13 @@ const hidden_head_radius = head_radius + 2.0
 spec fn is_sewn_on(worn: Sleeve, side: Side, stack: Stack) -> Bool {
   skeleton = Skeleton(stack)
   seam = skeleton.top.hips.toward(skeleton.top.shoulders, 0.85)
-  wearer = skeleton.body(stack.tier_of(stack.wearer(side)))
-  identical(worn, Sleeve(seam, if side == :near { wearer.near_arm } else { wearer.far_arm }))
+  any wearer in [skeleton.bottom, skeleton.middle, skeleton.top] {
+    wearer.child == stack.wearer(side)
+      and identical(
+        worn,
+        Sleeve(seam, if side == :near { wearer.near_arm } else { wearer.far_arm }),
+      )
+  }
 }
 
 pub fn dress(stack: Stack) -> Outfit {

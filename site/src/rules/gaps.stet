@@ -14,7 +14,11 @@ pub fn Dot.new(point: Vector) -> Dot {
   }
 }
 
-pub fn Dot.point(self) -> Vector { at(F64(@x), F64(@y)) / 10.0 }
+pub fn Dot.point(self) -> Vector {
+  claim (result.x * 10.0 - F64(@x)).abs() <= 1e-6 and (result.y * 10.0 - F64(@y)).abs() <= 1e-6
+
+  at(F64(@x), F64(@y)) / 10.0
+}
 
 fn squared_distance(a: Dot, b: Dot) -> Int {
   claim result == (a.x - b.x) * (a.x - b.x) + (a.y - b.y) * (a.y - b.y)

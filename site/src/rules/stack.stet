@@ -72,6 +72,9 @@ pub fn Stack.seat(edit self, child: Child, tier: Tier) {
 }
 
 pub fn Stack.turn(edit self, tier: Tier, joint: Joint, degrees: Int) {
+  claim @pose(tier).angle(joint) == max(joint.low, min(degrees, joint.high))
+  claim every other: Tier { other == tier or @pose(other) == old @pose(other) }
+
   @poses[Int(tier)].turn(joint, degrees)
 }
 
