@@ -12,6 +12,24 @@ only been tried in Chromium.
     stet prove          # proves the claims
     stet release        # writes the site to site/dist
 
+## Questions for the owner
+
+1. **Should a pose that hasn't passed outlast a reload?** Only each scene's best passing pose is saved,
+   so a reload loses any other. Leaving a scene also clears its Undo. Saving every scene's draft would
+   add a saved type, and a rule for two tabs.
+2. **Should the chair bear weight only where a child touches it?** It holds the bottom child's hips or
+   shoulders from up to 40 cm above the seat, so Maud can lean back on thin air. In the same way, a foot
+   6 cm off the floor bears weight. The chair's three-star pose has her shoulders 23 cm above the seat,
+   so a stricter rule means retuning that scene, and some saved poses would no longer stand.
+3. **Should the floor stop hands and riders' legs?** When the bottom child sits on it, they can go
+   through. The alternative is to stop a joint short of its limit, or to let hands bear weight.
+4. **Is "differs most" exact enough?** Outlines are measured at dots 2 cm apart. In 6,300 poses the
+   banker's gap was within 0.6 cm of the true one, so in a near tie he may name the runner-up, or be a
+   star too kind. Closer dots would narrow that, and slow each move of a drag.
+5. **Should separate changes of Lean bring the legs back?** Past the hips' limit, the legs swing with
+   the lean. Within one drag they come back, but after a new drag or a key press they stay swung, until
+   Undo or the hips' sliders move them. The alternative is for a pose to remember where they were.
+
 ## How to play
 
 - **Fit the blue dotted line.** Drag a dot to bend a limb, or a head to lean. Red hatching is too
@@ -68,8 +86,8 @@ A test also plays the whole interview with the pointer, and gets three stars in 
 - A child leans up to 80° either way. A shoulder swings 70° back and 180° forward, and a hip 45° back
   and 140° forward. An elbow or a knee folds up to 150°.
 - A rider's two legs move together. When children change places, the poses stay with the places.
-- Nothing collides. Limbs pass each other and the furniture, and only the floor, the shoulders and
-  the chair bear weight.
+- Nothing collides. Limbs pass through each other and the furniture, and only the floor, the shoulders
+  and the chair bear weight. Only the bottom child's hips, knees and feet are kept above the floor.
 
 ## The code
 
