@@ -24,8 +24,8 @@ only been tried in Chromium.
 3. **Should the floor stop hands and riders' legs?** When the bottom child sits on it, they can go
    through. The alternative is to stop a joint short of its limit, or to let hands bear weight.
 4. **Is "differs most" exact enough?** Outlines are measured at dots 2 cm apart. In 6,300 poses the
-   banker's gap was within 0.6 cm of the true one, so in a near tie he may name the runner-up, or be a
-   star too kind. Closer dots would narrow that, and slow each move of a drag.
+   banker's gap was within 0.6 cm of the true one, so in a near tie he may name the runner-up, or be out
+   by a star. Closer dots would narrow that, and slow each move of a drag.
 5. **Should separate changes of Lean bring the legs back?** Past the hips' limit, the legs swing with
    the lean. Within one drag they come back, but after a new drag or a key press they stay swung, until
    Undo or the hips' sliders move them. The alternative is for a pose to remember where they were.
@@ -55,7 +55,7 @@ pose.
 | The coat comes only from the poses | Two stacks with the same order, angles and sleeves get identical outfits. The code that dresses them can't reach an adult or a scene's posture, which the compiler checks. | That the page dresses the stack that it shows, and draws that outfit. That the cloth goes once round the children, and covers them. |
 | The remark is about the place that differs most | Every garment is in the silhouette, under its own name. An outline has just those dots of the garments' edges that aren't more than 2 mm inside another garment. The gap that's found is the widest from a dot that's outside the other figure to that figure's nearest dot, whether it's a lump or a hollow, and is rounded to the nearest centimeter. It's named for the adult's end of it, with a word that suits the garment there, so a sleeve is always the arm and never the hat. A remark names the place of the finding that it's given. | Spacing dots along an edge and telling whether a point is in a shape, against a model that measures the drawn shapes, and that an outline has no break. Which of the coat's seven parts a point is on, against a model of the adult's anatomy, at every dot of every scene. That the rest of the remark suits a lump or a hollow, and that the page shows it. |
 | An unbalanced stack tumbles | A stack is steady just when all three weights are over their supports, and a rider's support is the grip of the shoulders below. Given that and the widest gap, the verdict is a tumble just when it isn't steady, and otherwise has the stars listed above. | Where each weight is, and what the floor and the chair support, against a model of weights and pivots. That the stack falls 1.8 seconds after it's let go, and not while the picture, a slider or a row is being dragged. |
-| Stars aren't lost | Recording a try never lowers a scene's stars, or changes another scene's, and keeps the pose that earned them. Only the two functions that record a try and forget everything can write the stars, and the second is only called after a yes in a dialog. | That recording a try saves that result and nothing else, and which dialog asks. |
+| Stars aren't lost | Recording a try never lowers a scene's stars, or changes another scene's, and keeps the pose that earned them. Nothing saves through Stet's storage but the three functions that record a try, mute the sound and forget everything, and the last is only called after a yes in a dialog. | That recording a try saves that result and nothing else, and which dialog asks. |
 
 Some things are checked in other ways:
 

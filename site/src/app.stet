@@ -8,7 +8,7 @@ import ./views/form { Form }
 import ./views/offer { Offer }
 import ./views/stage { Stage }
 
-// Only recording a try and forgetting them all can write the stars, and forgetting needs a yes.
+// Forgetting the stars needs a yes, and no new code can go around that by saving for itself.
 claim before savings.forget() { dialog.confirm returned true }
 claim never uses Storage.set except [savings.record, savings.forget, sound.toggle]
 
