@@ -1,8 +1,8 @@
 # Three Children, One Coat
 
 Maud, Otis and Pip need a mortgage. Pose them so that the coat over them has the outline of a
-respectable adult, through seven scenes at the bank. Mr. Farthing remarks on the most suspicious
-place, and a stack that's off balance tumbles out.
+respectable adult, through seven still scenes at the bank, and three routines in which they have to
+move. Mr. Farthing remarks on the most suspicious place, and a stack that's off balance tumbles out.
 
 It's a web page of HTML and SVG, written in Stet. Stet's pages are experimental, and this one has
 only been tried in Chromium.
@@ -11,24 +11,6 @@ only been tried in Chromium.
     stet test           # runs the tests, which need Chromium and Node 22.15 or later
     stet prove          # proves the claims
     stet release        # writes the site to site/dist
-
-## Questions for the owner
-
-1. **Should a pose that hasn't passed outlast a reload?** Only each scene's best passing pose is saved,
-   so a reload loses any other. Leaving a scene also clears its Undo. Saving every scene's draft would
-   add a saved type, and a rule for two tabs.
-2. **Should the chair bear weight only where a child touches it?** It holds the bottom child's hips or
-   shoulders from up to 40 cm above the seat, so Maud can lean back on thin air. In the same way, a foot
-   6 cm off the floor bears weight. The chair's three-star pose has her shoulders 23 cm above the seat,
-   so a stricter rule means retuning that scene, and some saved poses would no longer stand.
-3. **Should the floor stop hands and riders' legs?** When the bottom child sits on it, they can go
-   through. The alternative is to stop a joint short of its limit, or to let hands bear weight.
-4. **Is "differs most" exact enough?** Outlines are measured at dots 2 cm apart. In 6,300 poses the
-   banker's gap was within 0.6 cm of the true one, so in a near tie he may name the runner-up, or be out
-   by a star. Closer dots would narrow that, and slow each move of a drag.
-5. **Should separate changes of Lean bring the legs back?** Past the hips' limit, the legs swing with
-   the lean. Within one drag they come back, but after a new drag or a key press they stay swung, until
-   Undo or the hips' sliders move them. The alternative is for a pose to remember where they were.
 
 ## How to play
 
@@ -42,8 +24,30 @@ only been tried in Chromium.
 - **Face the banker.** A widest gap of up to 12 cm earns one star, 9 cm two and 6 cm three. Pass all
   seven scenes, in any order, for an offer. The more stars, the lower its rate.
 
-Ctrl+Z undoes a move, and Escape cancels a drag. The browser keeps each scene's best
-pose.
+Ctrl+Z undoes a move, and Escape cancels a drag. The browser keeps each scene's best pose. While Hint
+is on and nothing is hovered or held, the dot nearest a lump's ring is lit and named. On a phone, the
+picture stays in view above the sliders. A tumble moves the focus from a slider to "Climb back up".
+
+### Routines
+
+The greeting (queue, handshake, bow), the signature (queue, oath, pen) and the getaway (bow, queue,
+exit) are open from the start.
+
+- **Set three poses,** at moments 0, 10 and 20. Between them every angle of the children and the adult
+  moves evenly, to the nearest degree, with halves going to the greater number. One order and one
+  choice of sleeves serve the whole routine.
+- **Rehearse** any of the 21 moments on the timeline. Only the three poses can be bent, and only they
+  teeter and fall. Undo covers the whole routine and shows the pose that it changed, and Start over
+  resets all three. "Use my best" copies the angles saved for that pose's still scene, place by place.
+- **Face the banker,** and the moments play in about four seconds, or at once under reduced motion. The
+  children tumble at the first that's off balance. Otherwise he judges the widest gap of all, compared
+  before rounding, and the earliest on a tie. Up to 15 cm earns one star, 12 cm two and 9 cm three.
+  The timeline marks how each played moment fared, until the routine changes.
+- **Escape, any change or leaving stops a performance,** with no verdict and nothing saved. "Try again"
+  and "Climb back up" after one keep all three poses.
+
+Each routine keeps its best stars and the poses that earned them. The offer shows those stars, but
+neither needs them nor counts them in its rate. "Apply again" forgets them too.
 
 ## The rules that it keeps
 
@@ -88,6 +92,18 @@ A test also plays the whole interview with the pointer, and gets three stars in 
 - A rider's two legs move together. When children change places, the poses stay with the places.
 - Nothing collides. Limbs pass through each other and the furniture, and only the floor, the shoulders
   and the chair bear weight. Only the bottom child's hips, knees and feet are kept above the floor.
+
+The owner was asked about these five, and chose to leave them as they are:
+
+- Only the best passing pose of each scene, or poses of each routine, outlast a reload. Leaving a scene
+  also clears its Undo.
+- The chair holds the bottom child's hips or shoulders from up to 40 cm above the seat, and a foot 6 cm
+  off the floor bears weight.
+- The floor doesn't stop hands or riders' legs, which can go through it when the bottom child sits there.
+- The dots stay 2 cm apart. In 6,300 poses the banker's gap was within 0.6 cm of the true one, so in a
+  near tie he may name the runner-up, or be out by a star.
+- Past the hips' limit, the legs swing with the lean. Within one drag they come back, but after a new
+  drag or a key press they stay swung, until Undo or the hips' sliders move them.
 
 ## The code
 
