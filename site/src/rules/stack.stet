@@ -71,6 +71,21 @@ pub fn Stack.seat(edit self, child: Child, tier: Tier) {
   }
 }
 
+// The same children are in the same places and the same sleeves.
+pub fn have_one_cast(one: Stack, other: Stack) -> Bool {
+  claim result == ((every tier: Tier { one.child(tier) == other.child(tier) }) and every side: Side { one.wearer(side) == other.wearer(side) })
+
+  one.order == other.order and one.near_sleeve == other.near_sleeve and one.far_sleeve == other.far_sleeve
+}
+
+// Each place gets the angles that it has in another stack, whoever was in it there.
+pub fn Stack.posed_like(self, other: Stack) -> Stack {
+  claim have_one_cast(result, self)
+  claim every tier: Tier { result.pose(tier) == other.pose(tier) }
+
+  Stack { ..self, poses: other.poses }
+}
+
 pub fn Stack.turn(edit self, tier: Tier, joint: Joint, degrees: Int) {
   claim @pose(tier).angle(joint) == max(joint.low, min(degrees, joint.high))
   claim every other: Tier { other == tier or @pose(other) == old @pose(other) }

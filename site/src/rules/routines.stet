@@ -1,0 +1,46 @@
+// The second interview, in which the adult moves through three scenes' figures.
+import ./act { Act }
+import ./adult { Posture }
+import ./moments { Cue, MomentNumber, angle_at }
+import ./scenes { Scene }
+
+pub table Routine | title: Str      | request: Str {
+  greeting        | "The greeting"  | "Wait your turn, shake hands and bow, all as the same person."
+  signature       | "The signature" | "Stand, swear the oath and reach for the pen, without a wobble."
+  getaway         | "The getaway"   | "Finish your bow, straighten up and leave. Do not run."
+}
+
+pub table Routine.scene(self, cue: Cue) -> Scene {
+  :greeting  | :start  => :queue
+  :greeting  | :middle => :handshake
+  :greeting  | :finish => :bow
+  :signature | :start  => :queue
+  :signature | :middle => :oath
+  :signature | :finish => :pen
+  :getaway   | :start  => :bow
+  :getaway   | :middle => :queue
+  :getaway   | :finish => :exit
+}
+
+pub fn opening() -> Act { Act(Scene.bow.opening()) }
+
+pub fn Routine.posture(self, moment: MomentNumber) -> Posture {
+  Posture {
+    waist: @angle(moment, it => it.waist),
+    chest: @angle(moment, it => it.chest),
+    neck: @angle(moment, it => it.neck),
+    near_arm: (@angle(moment, it => it.near_arm.0), @angle(moment, it => it.near_arm.1)),
+    far_arm: (@angle(moment, it => it.far_arm.0), @angle(moment, it => it.far_arm.1)),
+    near_leg: (@angle(moment, it => it.near_leg.0), @angle(moment, it => it.near_leg.1)),
+    far_leg: (@angle(moment, it => it.far_leg.0), @angle(moment, it => it.far_leg.1)),
+  }
+}
+
+fn Routine.angle(self, moment: MomentNumber, of: fn(Posture) -> Int) -> Int {
+  angle_at(
+    of(@scene(:start).posture()),
+    of(@scene(:middle).posture()),
+    of(@scene(:finish).posture()),
+    moment,
+  )
+}

@@ -1,0 +1,36 @@
+import ./adult { Adult }
+import ./anatomy { could_be_called }
+import ./silhouette { Silhouette }
+
+test "each routine passes through its three scenes' own figures" {
+  for (routine, scenes) in [
+    (Routine.greeting, [Scene.queue, Scene.handshake, Scene.bow]),
+    (Routine.signature, [Scene.queue, Scene.oath, Scene.pen]),
+    (Routine.getaway, [Scene.bow, Scene.queue, Scene.exit]),
+  ] {
+    expect [0, 10, 20].map(moment => routine.posture(moment))
+      == scenes.map(scene => scene.posture())
+  }
+}
+
+test "halfway from the oath to the pen, each of the adult's angles is halfway" {
+  expect Routine.signature.posture(15) == Posture {
+    waist: 10,
+    chest: 19,
+    neck: 19,
+    near_arm: (61, 120),
+    far_arm: (-12, 28),
+    near_leg: (3, 0),
+    far_leg: (-14, -30),
+  }
+}
+
+test "at every moment, each dot of the adult's outline has a name that fits it" {
+  posture = each(Routine.all).posture(each(0..=20))
+  adult = Adult(posture)
+  named = Silhouette(adult.outfit).edge.map(each => {
+    (adult.place_at(each.garment, each.dot.point()), each.dot.point())
+  })
+
+  expect named.filter(((place, point)) => not could_be_called(place, point, posture)) == []
+}
