@@ -8,7 +8,7 @@ import ./rules/scenes { Scene }
 import ./rules/silhouette { Silhouette }
 import ./rules/skeleton { Skeleton }
 import ./rules/stack { Stack }
-import ./rules/verdict { Verdict, judge }
+import ./rules/verdict { Standard, Verdict, judge }
 import ./savings
 
 pub var scene = savings.progress.unpassed() else Scene.queue
@@ -36,7 +36,8 @@ pub live figure = Figure(@scene.posture())
 pub live finding = inspection.inspect(@silhouette, @figure)
 pub live gap = @finding?.centimeters() else 0
 pub live balance = Balance(@skeleton, @scene.chair())
-pub live prospect = judge(@balance.is_steady(), @gap)
+pub live standard = Standard.still
+pub live prospect = judge(@balance.is_steady(), @gap, @standard)
 pub live has_fallen = @ruling is some(:tumbled)
 pub live can_undo = @history.can_undo()
 
@@ -46,7 +47,7 @@ tested claim @skeleton == Skeleton(@stack) and @outfit == disguise.dress(@stack)
 tested claim @finding == inspection.inspect(Silhouette(@outfit), Figure(@scene.posture()))
 
 tested claim if @ruling is some(verdict) {
-  verdict == judge(stands(@stack, @scene), @finding?.centimeters() else 0)
+  verdict == judge(stands(@stack, @scene), @finding?.centimeters() else 0, @standard)
 }
 
 fn is_newcomer(setting: Scene) -> Bool { setting == :queue and savings.progress.stars(:queue) == 0 }

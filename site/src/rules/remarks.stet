@@ -1,28 +1,28 @@
 // What the banker says. Each remark names the one place that he's found to differ most.
 import ./adult { Place }
 import ./inspection { Finding }
-import ./verdict { one_star, three_stars }
+import ./verdict { Standard }
 
 // A remark is in three parts, so that no wording can leave its place out.
 pub data Remark { opening: Text, place: Place, closing: Text }
 
 pub fn Remark.text(self) -> Text { "{@opening} {@place.name}{@closing}" }
 
-pub fn remark_on(finding: Finding) -> Remark {
+pub fn remark_on(finding: Finding, standard: Standard) -> Remark {
   claim result.place == finding.place
 
-  (opening, closing) = wording(finding)
+  (opening, closing) = wording(finding, standard)
   Remark { opening, place: finding.place, closing }
 }
 
-fn wording(finding: Finding) -> (Str, Str) {
+fn wording(finding: Finding, standard: Standard) -> (Str, Str) {
   is_lump = finding.difference is :lump(_)
   gap = finding.centimeters()
-  if gap <= three_stars {
+  if gap <= standard.three_stars {
     ("Impeccable. If pressed, I might mention your", ", but I shan’t be pressed.")
-  } else if gap <= one_star and is_lump {
+  } else if gap <= standard.one_star and is_lump {
     ("A little full about your", ". Still, we’ve all had large lunches.")
-  } else if gap <= one_star {
+  } else if gap <= standard.one_star {
     ("A little slack about your", ". Still, tailors aren’t what they were.")
   } else if is_lump {
     about_lump(finding.place)

@@ -22,6 +22,12 @@ pub table Routine.scene(self, cue: Cue) -> Scene {
   :getaway   | :finish => :exit
 }
 
+pub table Routine.hint(self) -> Str {
+  :greeting => "Give Otis the near sleeve. A straight arm swings out between poses, so bend his and Maud’s."
+  :signature => "Put Otis on top with the near sleeve. Fold Maud’s near elbow, or she’ll wave on the way to the oath."
+  :getaway => "Give Otis the near sleeve, and keep Maud’s near elbow folded in all three poses."
+}
+
 pub fn opening() -> Act { Act(Scene.bow.opening()) }
 
 pub fn Routine.posture(self, moment: MomentNumber) -> Posture {

@@ -8,7 +8,7 @@ import ./verdict { Verdict, judge }
 
 fn verdict_on(stack: Stack, scene: Scene) -> Verdict {
   finding = inspect(Silhouette(dress(stack)), Figure(scene.posture()))
-  judge(Balance(Skeleton(stack), scene.chair()).is_steady(), finding?.centimeters() else 0)
+  judge(Balance(Skeleton(stack), scene.chair()).is_steady(), finding?.centimeters() else 0, :still)
 }
 
 test "each scene opens with a stack that stands, and that the banker refuses" {

@@ -1,10 +1,11 @@
 // The two silhouettes side by side, and how many stars the gap between them is worth.
 import ../game
 import ../rules/outfit { Piece }
-import ../rules/verdict { one_star, three_stars, two_stars }
 import ./clothes { Shadow }
 
 pub view Report() {
+  live limits = [game.standard.one_star, game.standard.two_stars, game.standard.three_stars]
+
   <div class="report">
     <figure class="expected">
       <Portrait pieces={game.figure.silhouette.pieces} label="The adult’s silhouette"/>
@@ -26,7 +27,7 @@ pub view Report() {
         </b>
       </p>
       <ul>
-        for index, limit in [one_star, two_stars, three_stars] key index {
+        for index, limit in @limits key index {
           <li class.reached={game.prospect.stars() > index}>
             <StarRow count={index + 1}/>
             "≤ {limit} cm"

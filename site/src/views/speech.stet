@@ -1,14 +1,13 @@
 // What the banker says, and how he looks as he says it.
 import ../game
 import ../rules/remarks { remark_on }
-import ../rules/verdict { one_star, three_stars }
 import ./banker { Head, Manner }
 
 pub live manner = if game.has_fallen {
   Manner.astonished
-} else if game.gap <= three_stars {
+} else if game.gap <= game.standard.three_stars {
   Manner.satisfied
-} else if game.gap <= one_star {
+} else if game.gap <= game.standard.one_star {
   Manner.doubtful
 } else {
   Manner.suspicious
@@ -33,7 +32,7 @@ pub view Speech() {
       if game.has_fallen {
         "…"
       } else if game.finding is some(finding) {
-        remark = remark_on(finding)
+        remark = remark_on(finding, game.standard)
         "{remark.opening} "
         <strong>{remark.place.name}</strong>
         {remark.closing}
