@@ -12,6 +12,9 @@ hgroup { display: block; }
 hgroup p { margin: 0; color: var(--brass); font: italic 0.98rem var(--font-heading); }
 main { display: grid; grid-template-columns: minmax(0, 1fr) 22.5rem; gap: 1rem; align-items: start; }
 
+/* A narrower picture is shorter, which leaves room for the timeline under it. */
+main.moving { grid-template-columns: minmax(0, 1fr) 27.5rem; }
+
 /* On a narrow screen the form and the stage are one sheet, with the stage just under its heading. */
 @media (max-width: 54rem) {
   .page { max-width: 36rem; padding: 0.5rem; }

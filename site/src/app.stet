@@ -1,6 +1,7 @@
 import widgets/dialog
 import widgets/shortcuts
 import ./commands
+import ./game
 import ./savings
 import ./sound
 import ./views/agenda { Agenda }
@@ -26,7 +27,9 @@ view Page() {
       </hgroup>
       <Agenda on.finish={@shows_offer = true}/>
     </header>
-    <main><Stage/><Form on.finish={@shows_offer = true}/></main>
+    <main class.moving={game.level is :moving(_)}>
+      <Stage/><Form on.finish={@shows_offer = true}/>
+    </main>
     if @shows_offer and savings.is_complete { <Offer on.close={@shows_offer = false}/> }
     <dialog.ConfirmDialog/>
   </div>

@@ -4,11 +4,12 @@ import widgets/shortcuts { Command, Keys }
 import ./dragging
 import ./game
 import ./rules/children { Child }
+import ./rules/levels { Level }
+import ./rules/moments { MomentNumber }
 import ./rules/pose { Side }
-import ./rules/scenes { Scene }
 import ./rules/stack { Tier }
 
-pub type Action = undo | start_over | face_banker | let_go
+pub type Action = undo | climb_back | start_over | face_banker | let_go
 
 // A literal would do, but the prover can't tell that it's a shortcut, and the page's claim needs
 // to.
@@ -24,27 +25,33 @@ pub fn run(wanted: Action) {
   dragging.cancel()
   match wanted {
     :undo => if not was_dragging { game.step_back() }
-    :start_over => game.change(game.scene.opening())
+    :climb_back => game.climb_back()
+    :start_over => game.start_over()
     :face_banker => game.face_banker()
     :let_go => {}
   }
 }
 
-pub fn open(scene: Scene) {
+pub fn open(level: Level) {
   dragging.cancel()
-  game.open(scene)
+  game.open(level)
+}
+
+pub fn show(moment: MomentNumber) {
+  dragging.cancel()
+  game.show(moment)
 }
 
 pub fn seat(child: Child, tier: Tier) {
   dragging.cancel()
-  var next = game.stack
+  var next = game.pose
   next.seat(child, tier)
   game.change(next)
 }
 
 pub fn give_sleeve(sleeve: Side, child: Child) {
   dragging.cancel()
-  var next = game.stack
+  var next = game.pose
   next.put_in_sleeve(sleeve, child)
   game.change(next)
 }

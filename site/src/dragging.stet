@@ -20,7 +20,8 @@ data Grip { pointer: Int, handle: Handle, start: Stack, pressed_at: Vector, offs
 var grip: Grip? = none
 var hovered: Handle? = none
 
-// The pointers that are down on the sliders or the children's rows, which do their own dragging.
+// The pointers that are down on a slider, the timeline or a child's row, which do their own
+// dragging.
 var on_controls = Set<Int>()
 
 // The slider that one of those pointers has moved.
@@ -42,6 +43,8 @@ pub fn press(event: PointerEvent, point: Vector) {
   if event.button != 0 or @grip is not none or game.has_fallen { return }
 
   game.resume()
+  if game.cue is none { return }
+
   reach = if event.touch { finger_reach } else { mouse_reach }
   handle = handles.nearest(game.skeleton, point, reach) else return
   finish_slide()
@@ -93,12 +96,12 @@ pub fn leave() { @hovered = none }
 // drag, so each press of one is a whole gesture.
 pub fn slide(tier: Tier, joint: Joint, degrees: Int) {
   slider = Slider { tier, joint }
-  if @abandoned == slider { return }
+  if @abandoned == slider or game.cue is none { return }
   if @grip is not none { cancel() }
   if @sliding != slider { finish_slide() }
   @sliding = slider
 
-  var next = game.before_gesture else game.stack
+  var next = game.pose
   if joint == :lean { next.lean(tier, degrees) } else { next.turn(tier, joint, degrees) }
   game.preview(next)
   if @on_controls.is_empty() { finish_slide() }

@@ -1,6 +1,6 @@
 import test_tabs { BrowserTab, css, open_tab, role }
 import ./driver {
-  is_waving, on_lean, otis_hand, point_at, point_at_lean, points_of, pull, speech, waving,
+  coat, is_waving, on_lean, otis_hand, point_at, point_at_lean, points_of, pull, speech, waving,
 }
 import ./rules/helpers { is_at }
 import ./rules/vector { Vector, at }
@@ -153,8 +153,6 @@ fn Draggable.drag_through(self, tab: BrowserTab, shares: [F64]) {
   tab.pointer_down()
   for share in shares { @move_to(tab, share) }
 }
-
-fn coat(tab: BrowserTab) -> Text? { tab.attribute(css(".cloth-coat"), "d") }
 
 test "whatever is dragged, only where it's let go matters, and it's one step to undo" {
   set_time_limit(120s)

@@ -1,9 +1,11 @@
 // Steps and questions that the page tests share.
-import test_tabs { BrowserTab, css, role }
+import test_tabs { BrowserTab, css, open_tab, role }
 import ./rules/handles { Handle }
+import ./rules/rehearsals { Setting }
 import ./rules/scenes { Scene }
 import ./rules/skeleton { Skeleton }
 import ./rules/solutions { moves }
+import ./rules/stack { Stack, Tier }
 import ./rules/vector { Vector, at }
 
 // The corners of a path that's drawn on the stage.
@@ -69,8 +71,39 @@ pub fn solve(tab: BrowserTab, scene: Scene) {
   }
 }
 
+pub fn open_greeting() -> BrowserTab {
+  tab = open_tab("/")
+  tab.click("The greeting")
+  tab
+}
+
+pub fn go_to(tab: BrowserTab, moment: Int) { tab.type("Timeline", "{moment}") }
+pub fn on_show(tab: BrowserTab) -> Int? { tab.value("Timeline").to_int() }
+
+// Sets a routine's sliders, while the children are in the order that they start in.
+pub fn set_sliders(tab: BrowserTab, settings: [Setting]) {
+  var chosen: Tier? = none
+  for (cue, tier, joint, degrees) in settings {
+    if on_show(tab) != cue.moment { go_to(tab, cue.moment) }
+    if chosen != tier { tab.click(role(:tab, Stack().child(tier).title)) }
+    chosen = tier
+    words = joint.name.replace("_", " ")
+    label = if tier != :bottom and joint == :near_hip {
+      "Hips"
+    } else {
+      words[..1].upper_ascii() + words[1..]
+    }
+
+    tab.type(label, "{degrees}")
+  }
+}
+
+pub fn coat(tab: BrowserTab) -> Text? { tab.attribute(css(".cloth-coat"), "d") }
+pub fn gauge(tab: BrowserTab) -> List<Text> { tab.texts(css(".plumb text")) }
+pub fn has_fallen(tab: BrowserTab) -> Bool { tab.count(css(".faller")) == 3 }
+
 pub fn earned(tab: BrowserTab) -> List<Int> {
-  tab.texts(css("nav .stars")).map(stars => stars.split_text("★").list().size - 1)
+  tab.texts(css("[aria-label=Scenes] .stars")).map(stars => stars.split_text("★").list().size - 1)
 }
 
 pub const progress_key = "three-children-one-coat.progress"

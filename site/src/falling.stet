@@ -1,5 +1,5 @@
 // Gravity. A stack that's off balance teeters for a moment once nobody is holding it, and then
-// falls.
+// falls. Between a routine's poses it doesn't.
 import ./dragging
 import ./game
 import ./seating
@@ -11,14 +11,16 @@ const fall_milliseconds = 850.0
 pub var progress = 0.0
 
 live is_held_up = dragging.is_holding or seating.is_row_lifted
-pub live is_teetering = game.ruling is none and not game.balance.is_steady() and not @is_held_up
+
+pub live is_teetering =
+  game.ruling is none and game.cue is not none and not game.balance.is_steady() and not @is_held_up
 
 task teeter {
   run while @is_teetering
-  restart on game.stack
+  restart on game.stack, game.moment
 
   await sleep(time_to_rescue)
-  game.face_banker()
+  game.topple()
 }
 
 task fall {

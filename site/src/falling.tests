@@ -1,6 +1,7 @@
 import test_tabs { BrowserTab, css, open_tab, role, wait }
 import ./driver {
-  earned, is_waving, on_lean, point_at, point_at_lean, points_of, pull, solve, speech, stamp,
+  earned, gauge, has_fallen, is_waving, on_lean, point_at, point_at_lean, points_of, pull, solve,
+  speech, stamp,
 }
 import ./rules/helpers { is_at }
 import ./rules/vector { at }
@@ -9,9 +10,6 @@ with test_tabs
 
 const mauds_head = at(10.7, 106.0)
 const far_forward = at(45.0, 85.0)
-
-fn has_fallen(tab: BrowserTab) -> Bool { tab.count(css(".faller")) == 3 }
-fn gauge(tab: BrowserTab) -> List<Text> { tab.texts(css(".plumb text")) }
 
 test "the gauge shows the weight over the shoes" {
   tab = open_tab("/")

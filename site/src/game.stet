@@ -1,42 +1,60 @@
-// The scene that's being played, and the stack as the player has it.
+// The scene or routine that's being played, and the stack as the player has it.
 import extra/undo
+import ./rules/act { Act }
 import ./rules/balance { Balance }
 import ./rules/disguise
 import ./rules/inspection { Figure }
+import ./rules/levels { Level }
+import ./rules/moments { Cue, MomentNumber, cue_at, nearest_cue }
 import ./rules/progress { Best }
 import ./rules/scenes { Scene }
 import ./rules/silhouette { Silhouette }
 import ./rules/skeleton { Skeleton }
 import ./rules/stack { Stack }
-import ./rules/verdict { Standard, Verdict, judge }
+import ./rules/verdict { Verdict, judge }
 import ./savings
 
-pub var scene = savings.progress.unpassed() else Scene.queue
-pub var stack = starting_stack(@scene)
+pub var level = Level.still(savings.progress.unpassed() else Scene.queue)
+pub var act = starting_act(@level)
+pub var moment: MomentNumber = 0
 
 // This is none while the player is posing the children, and any change to them takes it back.
 pub var ruling: Verdict? = none
 
 // Someone who hasn't yet passed the first scene is told what to do without having to ask.
-pub var shows_hint = is_newcomer(@scene)
+pub var shows_hint = is_newcomer(@level)
 
-// The pose that each scene was left in.
-var drafts = Map<Scene, Stack>()
+// The poses that each level was left in.
+var drafts = Map<Level, Act>()
 
-// Only stacks that stood are kept, so Undo always goes back to safety.
-var history = undo.History<Stack>.new()
+// A change that topples a pose is one step with those that follow it there, until it stands again.
+// So in a still scene, Undo always goes back to safety.
+var history = undo.History<Act>.new()
+var last_changed_at: Cue? = none
 
-// The stack as it was when a drag began, which makes the whole drag one step to undo.
-pub var before_gesture: Stack? = none
+// The act as it was when a drag began, which makes the whole drag one step to undo.
+pub var before_gesture: Act? = none
+
+pub live stack = @act.at(@moment)
+
+// Between two poses, the furniture is that of the nearer one's scene.
+pub live scene = @level.scene(nearest_cue(@moment))
+
+// This is none between a routine's poses, where nobody can be bent and nobody falls.
+pub live cue = cue_at(@moment)
+
+// The pose that a change starts from and replaces. Between poses, only order and sleeves can
+// change.
+pub live pose = (@before_gesture else @act).stack(nearest_cue(@moment))
 
 pub live skeleton = Skeleton(@stack)
 pub live outfit = disguise.dress(@stack)
 pub live silhouette = Silhouette(@outfit)
-pub live figure = Figure(@scene.posture())
+pub live figure = Figure(@level.posture(@moment))
 pub live finding = inspection.inspect(@silhouette, @figure)
 pub live gap = @finding?.centimeters() else 0
-pub live balance = Balance(@skeleton, @scene.chair())
-pub live standard = Standard.still
+pub live balance = Balance(@skeleton, @level.chair())
+pub live standard = @level.standard()
 pub live prospect = judge(@balance.is_steady(), @gap, @standard)
 pub live has_fallen = @ruling is some(:tumbled)
 pub live can_undo = @history.can_undo()
@@ -44,38 +62,54 @@ pub live can_undo = @history.can_undo()
 // The rules are proved of what they're given. These check, after each event of every test, that
 // they're given this stack and this scene, and that a verdict never outlasts its pose.
 tested claim @skeleton == Skeleton(@stack) and @outfit == disguise.dress(@stack)
-tested claim @finding == inspection.inspect(Silhouette(@outfit), Figure(@scene.posture()))
+tested claim @finding == inspection.inspect(Silhouette(@outfit), Figure(@level.posture(@moment)))
 
 tested claim if @ruling is some(verdict) {
-  verdict == judge(stands(@stack, @scene), @finding?.centimeters() else 0, @standard)
+  verdict == judge(stands(@stack, @level), @finding?.centimeters() else 0, @level.standard())
 }
 
-fn is_newcomer(setting: Scene) -> Bool { setting == :queue and savings.progress.stars(:queue) == 0 }
+tested claim if @level is :still(_) { @moment == 0 and @act == Act(@stack) }
 
-fn stands(posed: Stack, setting: Scene) -> Bool {
+fn is_newcomer(setting: Level) -> Bool {
+  setting == :still(:queue) and savings.progress.stars(:queue) == 0
+}
+
+fn stands(posed: Stack, setting: Level) -> Bool {
   Balance(Skeleton(posed), setting.chair()).is_steady()
 }
 
 // A saved pose may have been edited by hand, so it's only used if it stands.
-fn starting_stack(setting: Scene) -> Stack {
-  best = savings.progress.bests.get(setting) else return setting.opening()
-  if stands(best.stack, setting) { best.stack } else { setting.opening() }
+fn starting_act(setting: Level) -> Act {
+  :still(still) = setting else return setting.opening()
+  best = savings.progress.bests.get(still) else return setting.opening()
+  if stands(best.stack, setting) { Act(best.stack) } else { setting.opening() }
 }
 
-// Shows a stack as part of a gesture that's still going on.
+// Shows a pose as part of a gesture that's still going on.
 pub fn preview(take next: Stack) {
-  if @before_gesture is none { @before_gesture = @stack }
-  @stack = next
+  var revised = if @level is :still(_) { Act(next) } else { @act }
+  revised.set(nearest_cue(@moment), next)
+  preview_act(revised)
+}
+
+fn preview_act(take next: Act) {
+  if @before_gesture is none { @before_gesture = @act }
+  @act = next
   resume()
 }
 
 pub fn finish_gesture() {
   before = @before_gesture.take() else return
-  if stands(before, @scene) and before != @stack { @history.record(before) }
+  if before == @act { return }
+
+  is_rescue =
+    @cue is some(cue) and @last_changed_at == cue and not stands(before.stack(cue), @level)
+  if not is_rescue { @history.record(before) }
+  @last_changed_at = @cue
 }
 
 pub fn cancel_gesture() {
-  if @before_gesture.take() is some(before) { @stack = before }
+  if @before_gesture.take() is some(before) { @act = before }
 }
 
 pub fn change(take next: Stack) {
@@ -84,14 +118,53 @@ pub fn change(take next: Stack) {
   finish_gesture()
 }
 
+pub fn start_over() {
+  finish_gesture()
+  preview_act(@level.opening())
+  finish_gesture()
+}
+
+// If the step changed several poses, the nearest of them is shown.
 pub fn step_back() {
   finish_gesture()
-  @history.undo(edit @stack)
+  (later, shown) = (@act, @moment)
+  if @history.undo(edit @act) { @last_changed_at = none }
+  changed = Cue.all.filter(each => @act.stack(each) != later.stack(each))
+  show(changed.min_by(each => (each.moment - shown).abs())?.moment else shown)
+}
+
+pub fn show(next: MomentNumber) {
+  finish_gesture()
+  @moment = next
   resume()
+}
+
+// Takes back the step that toppled the pose on show. If other steps have come since, they're kept,
+// and this pose alone gets the last angles in which it stands.
+pub fn climb_back() {
+  finish_gesture()
+  fallen = @cue else return
+  var past = copy @history, earlier = copy @act
+  if past.undo(edit earlier) and stands(earlier.stack(fallen), @level) { return step_back() }
+
+  while not stands(@pose.posed_like(earlier.stack(fallen)), @level) {
+    if not past.undo(edit earlier) {
+      return change(@pose.posed_like(@level.opening().stack(fallen)))
+    }
+  }
+
+  change(@pose.posed_like(earlier.stack(fallen)))
+}
+
+pub fn topple() {
+  finish_gesture()
+  @ruling = :tumbled
 }
 
 pub fn face_banker() {
   finish_gesture()
+  if @level is :moving(_) { return }
+
   @ruling = @prospect
   if @prospect is :approved(stars) { savings.record(@scene, Best { stars, stack: @stack }) }
 }
@@ -100,25 +173,26 @@ pub fn toggle_hint() { @shows_hint = not @shows_hint }
 
 pub fn resume() { @ruling = none }
 
-pub fn open(next: Scene) {
-  if next == @scene { return }
+pub fn open(next: Level) {
+  if next == @level { return }
 
   finish_gesture()
-  if not @balance.is_steady() { step_back() }
-  @drafts[@scene] = @stack
+  if not @balance.is_steady() { climb_back() }
+  @drafts[@level] = @act
   enter(next)
 }
 
 pub fn begin_again() {
   savings.forget()
   @drafts.clear()
-  enter(:queue)
+  enter(:still(:queue))
 }
 
-fn enter(next: Scene) {
-  @scene = next
-  @stack = @drafts.get(next) else starting_stack(next)
+fn enter(next: Level) {
+  @level = next
+  @act = @drafts.get(next) else starting_act(next)
   @history.clear()
+  @last_changed_at = none
   @shows_hint = is_newcomer(next)
-  resume()
+  show(0)
 }

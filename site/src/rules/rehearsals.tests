@@ -1,4 +1,5 @@
-// Ways through the routines, as the sliders that a player would set. The constants are the greeting's.
+// Ways through the routines, as the sliders that a player would set. The constants are the
+// greeting's.
 import ./act { Act }
 import ./moments { Cue }
 import ./pose { Joint }
@@ -7,7 +8,8 @@ import ./stack { Tier }
 
 pub type Setting = (Cue, Tier, Joint, Int)
 
-// Each of these poses is within 9 cm, with Otis in the near sleeve, but his hand strays between them.
+// Each of these poses is within 9 cm, with Otis in the near sleeve, but his hand strays between
+// them.
 pub const one_star: List<Setting> = [
   (:start, :middle, :near_elbow, 60),
   (:middle, :middle, :near_shoulder, 90),
@@ -27,11 +29,16 @@ pub const one_star: List<Setting> = [
 ]
 
 // Each of these goes on from the one before.
-pub const two_stars: List<Setting> = [(:finish, :middle, :near_shoulder, -30), (:finish, :middle, :near_elbow, 70)]
+pub const two_stars: List<Setting> = [
+  (:finish, :middle, :near_shoulder, -30), (:finish, :middle, :near_elbow, 70),
+]
+
 pub const arm_raised: List<Setting> = [(:start, :bottom, :near_shoulder, 170)]
 
 // Maud sits on the floor, which she can't get down to without falling.
-pub const sitting: List<Setting> = [(:middle, :bottom, :near_hip, 90), (:middle, :bottom, :far_hip, 90)]
+pub const sitting: List<Setting> = [
+  (:middle, :bottom, :near_hip, 90), (:middle, :bottom, :far_hip, 90),
+]
 
 pub fn with_settings(take act: Act, settings: [Setting]) -> Act {
   for (cue, tier, joint, degrees) in settings {

@@ -23,9 +23,9 @@ pub table Routine.scene(self, cue: Cue) -> Scene {
 }
 
 pub table Routine.hint(self) -> Str {
-  :greeting => "Give Otis the near sleeve. A straight arm swings out between poses, so bend his and Maud’s."
+  :greeting  => "Give Otis the near sleeve. A straight arm swings out between poses, so bend his and Maud’s."
   :signature => "Put Otis on top with the near sleeve. Fold Maud’s near elbow, or she’ll wave on the way to the oath."
-  :getaway => "Give Otis the near sleeve, and keep Maud’s near elbow folded in all three poses."
+  :getaway   => "Give Otis the near sleeve, and keep Maud’s near elbow folded in all three poses."
 }
 
 pub fn opening() -> Act { Act(Scene.bow.opening()) }

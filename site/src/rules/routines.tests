@@ -1,6 +1,9 @@
 import ./adult { Adult }
 import ./anatomy { could_be_called }
+import ./balance { Balance }
 import ./silhouette { Silhouette }
+import ./skeleton { Skeleton }
+import ./stack { Stack }
 
 test "each routine passes through its three scenes' own figures" {
   for (routine, scenes) in [
@@ -33,4 +36,9 @@ test "at every moment, each dot of the adult's outline has a name that fits it" 
   })
 
   expect named.filter(((place, point)) => not could_be_called(place, point, posture)) == []
+}
+
+// Children who fall in rehearsal may have nothing else to climb back into.
+test "the opening pose stands, whoever is where" (cast: Stack) {
+  expect Balance(Skeleton(cast.posed_like(opening().stack(:start))), none).is_steady()
 }

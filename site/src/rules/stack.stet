@@ -73,9 +73,13 @@ pub fn Stack.seat(edit self, child: Child, tier: Tier) {
 
 // The same children are in the same places and the same sleeves.
 pub fn have_one_cast(one: Stack, other: Stack) -> Bool {
-  claim result == ((every tier: Tier { one.child(tier) == other.child(tier) }) and every side: Side { one.wearer(side) == other.wearer(side) })
+  claim result
+    == ((every tier: Tier { one.child(tier) == other.child(tier) })
+      and every side: Side { one.wearer(side) == other.wearer(side) })
 
-  one.order == other.order and one.near_sleeve == other.near_sleeve and one.far_sleeve == other.far_sleeve
+  one.order == other.order
+    and one.near_sleeve == other.near_sleeve
+    and one.far_sleeve == other.far_sleeve
 }
 
 // Each place gets the angles that it has in another stack, whoever was in it there.

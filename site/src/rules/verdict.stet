@@ -5,8 +5,8 @@ pub type Verdict = tumbled | refused | approved(Stars)
 
 // The widest gap, in centimeters, that earns one star, two and three. He forgives more in motion.
 pub table Standard | one_star: Int | two_stars: Int | three_stars: Int {
-  still | 12 | 9 | 6
-  moving | 15 | 12 | 9
+  still            | 12            | 9              | 6
+  moving           | 15            | 12             | 9
 }
 
 pub fn judge(is_steady: Bool, gap: Int, standard: Standard) -> Verdict {
@@ -26,5 +26,7 @@ pub fn Verdict.stars(self) -> Int {
 }
 
 pub proof fn a_closer_fit_never_scores_less(closer: Int, further: Int, standard: Standard) {
-  claim if closer <= further { judge(true, closer, standard).stars() >= judge(true, further, standard).stars() }
+  claim if closer <= further {
+    judge(true, closer, standard).stars() >= judge(true, further, standard).stars()
+  }
 }

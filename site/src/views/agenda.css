@@ -1,8 +1,9 @@
-nav { display: flex; flex: 1; justify-content: end; gap: 0.25rem; }
+.agenda { display: flex; flex: 1; justify-content: end; gap: 0.9rem; }
+nav { display: flex; gap: 0.25rem; }
 
 button {
   display: grid;
-  flex: 0 1 5.6rem;
+  min-width: 4.2rem;
   justify-items: center;
   gap: 0;
   padding: 0.3rem 0.4rem;
@@ -21,6 +22,7 @@ button[aria-current="step"] .name { color: var(--ink); }
 .reward, .reward:hover { align-content: center; background: var(--brass); color: var(--ink); font-weight: 700; }
 
 @media (max-width: 66rem) {
-  nav { flex-basis: 100%; order: 1; gap: 2px; }
+  .agenda { flex-basis: 100%; flex-wrap: wrap; order: 1; gap: 2px 0.5rem; }
+  nav { flex: 1 1 auto; gap: 2px; }
   button { flex: 1 1 auto; min-width: 0; padding: 0.3rem 0.1rem; font-size: 0.68rem; }
 }

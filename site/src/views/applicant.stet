@@ -32,6 +32,6 @@ pub view Applicant() {
   }
   if @is_posing {
     <PlumbLines/>
-    <Grips/>
+    if game.cue is not none { <Grips/> }
   }
 }

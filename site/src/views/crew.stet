@@ -40,7 +40,11 @@ view Seating() {
     view row(child) { <Seat child={child}/> }
   </sortable.Column>
   <p class="how">
-    "In the picture, drag a dot to bend a limb, or a head to lean. "
+    if game.cue is none {
+      "Only the poses at 0, 10 and 20 can be bent. "
+    } else {
+      "In the picture, drag a dot to bend a limb, or a head to lean. "
+    }
     <span class="too-much">"Red"</span>" is too much coat, and "
     <span class="too-little">"blue"</span>" is too little."
   </p>
@@ -103,6 +107,7 @@ view Sliders(child: Child) {
           min={joint.low}
           max={joint.high}
           value={degrees}
+          disabled={game.cue is none}
           on.input={dragging.slide(@tier, joint, value)}
         />
       </label>

@@ -2,6 +2,7 @@
 import icons { Icon }
 import ../commands
 import ../game
+import ../rules/routines { Routine }
 import ../rules/scenes { Scene }
 import ../savings
 import ../sound
@@ -11,9 +12,14 @@ import ./report { Report }
 pub view Form(on.finish) {
   <section class="form" aria-label="Application form">
     <hgroup>
-      <p class="count">"Scene {Int(game.scene) + 1} of {Scene.all.size}"</p>
-      <h2>{game.scene.title}</h2>
-      <p class="request">{game.scene.request}</p>
+      <p class="count">
+        match game.level {
+          :still(scene) => "Scene {Int(scene) + 1} of {Scene.all.size}"
+          :moving(routine) => "Routine {Int(routine) + 1} of {Routine.all.size}"
+        }
+      </p>
+      <h2>{game.level.title()}</h2>
+      <p class="request">{game.level.request()}</p>
     </hgroup>
     <Report/>
     <Crew/>
@@ -46,9 +52,13 @@ view MainButton(on.finish) {
   fn go_on() {
     match game.ruling {
       none => commands.run(:face_banker)
-      some(:approved(_)) => if @next is some(scene) { commands.open(scene) } else { on.finish() }
+      some(:approved(_)) => if @next is some(scene) {
+        commands.open(:still(scene))
+      } else {
+        on.finish()
+      }
       some(:refused) => game.resume()
-      some(:tumbled) => commands.run(:undo)
+      some(:tumbled) => commands.run(:climb_back)
     }
   }
 

@@ -2,7 +2,8 @@
 .speech {
   position: absolute;
   right: 2%;
-  bottom: 85%;
+  top: 11.7cqw;
+  translate: 0 -100%;
   width: 39%;
   margin: 0;
   padding: 1.1cqw 1.7cqw;
@@ -35,6 +36,7 @@
 @media (max-width: 54rem) {
   .speech {
     position: static;
+    translate: none;
     order: -1;
     display: flex;
     align-items: center;

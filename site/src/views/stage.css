@@ -1,12 +1,12 @@
 .stage { position: relative; container-type: inline-size; }
-.frame { overflow: hidden; border-radius: 10px; }
+.frame { position: relative; overflow: hidden; border-radius: 10px; }
 .room { display: block; width: 100%; max-width: none; user-select: none; -webkit-user-select: none; touch-action: none; }
 .pointing { cursor: grab; }
 .dragging { cursor: grabbing; }
 
 .whisper {
   position: absolute;
-  top: 2.5%;
+  top: 1.95cqw;
   left: 1.8%;
   width: 24%;
   margin: 0;

@@ -1,6 +1,7 @@
 // The picture of the bank, with the children in the middle of it.
 import ../dragging
 import ../game
+import ../rules/moments { angle_at }
 import ../rules/vector { Vector, at }
 import ./applicant { Applicant }
 import ./bank { Counter, Hall, Props, counter_x }
@@ -8,6 +9,7 @@ import ./banker { Banker }
 import ./heap { Heap }
 import ./speech { Speech }
 import ./stamp { Stamp }
+import ./timeline { Timeline }
 
 // The part of the room that shows, in centimeters.
 const left = -118.0
@@ -21,6 +23,14 @@ fn in_room(event: PointerEvent) -> Vector {
 }
 
 pub view Stage() {
+  // The counter glides from one scene's place to the next, as evenly as any angle.
+  live counter = angle_at(
+    counter_x(game.level.scene(:start)),
+    counter_x(game.level.scene(:middle)),
+    counter_x(game.level.scene(:finish)),
+    game.moment,
+  )
+
   <div class="stage">
     <div class="frame">
       <svg
@@ -28,7 +38,7 @@ pub view Stage() {
         viewBox="{left} {-top} {width} {height}"
         role="img"
         aria-label="The bank"
-        class.pointing={dragging.lit is not none and not game.has_fallen}
+        class.pointing={dragging.lit is not none and game.cue is not none and not game.has_fallen}
         class.dragging={dragging.is_dragging}
         on.pointerdown={dragging.press(event, in_room(event))}
         on.pointermove={dragging.move(event, in_room(event))}
@@ -38,7 +48,7 @@ pub view Stage() {
       >
         <g transform="scale(1 -1)">
           <Hall/>
-          <g transform="translate({counter_x(game.scene)} 0)">
+          <g transform="translate({@counter} 0)">
             <Banker scene={game.scene} manner={speech.manner} gaze={speech.gaze}/>
             <Counter scene={game.scene}/>
           </g>
@@ -46,11 +56,12 @@ pub view Stage() {
           if game.has_fallen { <Heap/> } else { <Applicant/> }
         </g>
       </svg>
+      if game.ruling is some(verdict) { <Stamp verdict={verdict}/> }
     </div>
+    if game.level is :moving(routine) { <Timeline routine={routine}/> }
     <Speech/>
     if game.shows_hint and not game.has_fallen {
-      <p class="whisper" role="status"><b>"Psst! "</b>{game.scene.hint()}</p>
+      <p class="whisper" role="status"><b>"Psst! "</b>{game.level.hint()}</p>
     }
-    if game.ruling is some(verdict) { <Stamp verdict={verdict}/> }
   </div>
 }

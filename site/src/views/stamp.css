@@ -34,6 +34,6 @@
 }
 
 @media (max-width: 54rem) {
-  .stamp { top: 6rem; right: 3%; bottom: auto; }
-  .tumbled { top: 12rem; right: 20%; }
+  .stamp { top: 1.6rem; right: 3%; bottom: auto; }
+  .tumbled { top: 7.6rem; right: 20%; }
 }
