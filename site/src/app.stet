@@ -2,6 +2,7 @@ import widgets/dialog
 import widgets/shortcuts
 import ./commands
 import ./game
+import ./performing
 import ./savings
 import ./sound
 import ./views/agenda { Agenda }
@@ -17,6 +18,11 @@ view Page() {
   var listener = shortcuts.Listener()
   var shows_offer = false
 
+  fn show_offer() {
+    commands.run(:stop)
+    @shows_offer = true
+  }
+
   <div
     class="page light"
     on.keydown={if @listener.press(event, commands.keys) is some(wanted) { commands.run(wanted) }}
@@ -25,10 +31,10 @@ view Page() {
       <hgroup>
         <h1>"Three Children, One Coat"</h1><p>"They need a mortgage. He mustn’t find out."</p>
       </hgroup>
-      <Agenda on.finish={@shows_offer = true}/>
+      <Agenda on.finish={show_offer()}/>
     </header>
     <main class.moving={game.level is :moving(_)}>
-      <Stage/><Form on.finish={@shows_offer = true}/>
+      <Stage/><Form on.finish={show_offer()}/>
     </main>
     if @shows_offer and savings.is_complete { <Offer on.close={@shows_offer = false}/> }
     <dialog.ConfirmDialog/>

@@ -9,7 +9,7 @@ import ./rules/moments { MomentNumber }
 import ./rules/pose { Side }
 import ./rules/stack { Tier }
 
-pub type Action = undo | climb_back | start_over | face_banker | let_go
+pub type Action = undo | climb_back | start_over | face_banker | let_go | stop
 
 // A literal would do, but the prover can't tell that it's a shortcut, and the page's claim needs
 // to.
@@ -18,7 +18,12 @@ fn chord(text: Str) -> Keys { Keys.of(text) else panic("that isn't a shortcut") 
 pub live keys = [
   Command { id: Action.undo, label: "Undo", keys: chord("mod+z") },
   Command { id: Action.let_go, label: "Cancel a drag", keys: chord("escape") },
-].filter(command => command.id != :let_go or dragging.is_dragging)
+  Command { id: Action.stop, label: "Stop a performance", keys: chord("escape") },
+].filter(command => match command.id {
+  :let_go => dragging.is_dragging
+  :stop => game.is_performing
+  else => true
+})
 
 pub fn run(wanted: Action) {
   was_dragging = dragging.is_dragging
@@ -29,6 +34,7 @@ pub fn run(wanted: Action) {
     :start_over => game.start_over()
     :face_banker => game.face_banker()
     :let_go => {}
+    :stop => if game.is_performing { game.resume() }
   }
 }
 
@@ -44,14 +50,14 @@ pub fn show(moment: MomentNumber) {
 
 pub fn seat(child: Child, tier: Tier) {
   dragging.cancel()
-  var next = game.pose
+  var next = copy game.pose
   next.seat(child, tier)
   game.change(next)
 }
 
 pub fn give_sleeve(sleeve: Side, child: Child) {
   dragging.cancel()
-  var next = game.pose
+  var next = copy game.pose
   next.put_in_sleeve(sleeve, child)
   game.change(next)
 }

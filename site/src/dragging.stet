@@ -40,7 +40,7 @@ pub live lit: Handle? = if @grip is some(held) { held.handle } else { @hovered }
 tested claim @is_holding or game.before_gesture is none
 
 pub fn press(event: PointerEvent, point: Vector) {
-  if event.button != 0 or @grip is not none or game.has_fallen { return }
+  if event.button != 0 or @grip is not none or game.has_fallen or game.is_performing { return }
 
   game.resume()
   if game.cue is none { return }
@@ -101,7 +101,7 @@ pub fn slide(tier: Tier, joint: Joint, degrees: Int) {
   if @sliding != slider { finish_slide() }
   @sliding = slider
 
-  var next = game.pose
+  var next = copy game.pose
   if joint == :lean { next.lean(tier, degrees) } else { next.turn(tier, joint, degrees) }
   game.preview(next)
   if @on_controls.is_empty() { finish_slide() }

@@ -13,7 +13,7 @@ pub var progress = 0.0
 live is_held_up = dragging.is_holding or seating.is_row_lifted
 
 pub live is_teetering =
-  game.ruling is none and game.cue is not none and not game.balance.is_steady() and not @is_held_up
+  game.is_posing and game.cue is not none and not game.balance.is_steady() and not @is_held_up
 
 task teeter {
   run while @is_teetering

@@ -6,6 +6,7 @@ import ./rules/disguise
 import ./rules/inspection { Figure }
 import ./rules/levels { Level }
 import ./rules/moments { Cue, MomentNumber, cue_at, nearest_cue }
+import ./rules/performance { Glimpse, Performance }
 import ./rules/progress { Best }
 import ./rules/scenes { Scene }
 import ./rules/silhouette { Silhouette }
@@ -18,8 +19,13 @@ pub var level = Level.still(savings.progress.unpassed() else Scene.queue)
 pub var act = starting_act(@level)
 pub var moment: MomentNumber = 0
 
-// This is none while the player is posing the children, and any change to them takes it back.
-pub var ruling: Verdict? = none
+// A verdict is on the pose on show, or on a whole performance. Any change goes back to posing.
+type Phase = posing | performing | judged(Verdict) | performed(Verdict)
+
+var phase = Phase.posing
+
+// The latest performance, as far as it got, until the routine changes.
+pub var performance: Performance? = none
 
 // Someone who hasn't yet passed the first scene is told what to do without having to ask.
 pub var shows_hint = is_newcomer(@level)
@@ -35,13 +41,22 @@ var last_changed_at: Cue? = none
 // The act as it was when a drag began, which makes the whole drag one step to undo.
 pub var before_gesture: Act? = none
 
+pub live is_posing = @phase is :posing
+pub live is_performing = @phase is :performing
+
+pub live ruling: Verdict? = match @phase {
+  :judged(verdict) | :performed(verdict) => verdict
+  :posing | :performing => none
+}
+
 pub live stack = @act.at(@moment)
 
 // Between two poses, the furniture is that of the nearer one's scene.
 pub live scene = @level.scene(nearest_cue(@moment))
 
-// This is none between a routine's poses, where nobody can be bent and nobody falls.
-pub live cue = cue_at(@moment)
+// This is none between a routine's poses, and all through a performance. Nobody can be bent then,
+// and nobody teeters.
+pub live cue: Cue? = if @is_performing { none } else { cue_at(@moment) }
 
 // The pose that a change starts from and replaces. Between poses, only order and sleeves can
 // change.
@@ -70,6 +85,14 @@ tested claim if @ruling is some(verdict) {
 
 tested claim if @level is :still(_) { @moment == 0 and @act == Act(@stack) }
 
+// A performance is of this routine and these poses, and each moment fares just as it's rehearsed.
+tested claim if @performance is some(latest) {
+  @level == :moving(latest.routine)
+    and latest.act == @act
+    and (@moment > latest.moment()
+      or latest.played[@moment] == Glimpse { is_steady: @balance.is_steady(), finding: @finding })
+}
+
 fn is_newcomer(setting: Level) -> Bool {
   setting == :still(:queue) and savings.progress.stars(:queue) == 0
 }
@@ -86,7 +109,7 @@ fn starting_act(setting: Level) -> Act {
 }
 
 // Shows a pose as part of a gesture that's still going on.
-pub fn preview(take next: Stack) {
+pub fn preview(next: Stack) {
   var revised = if @level is :still(_) { Act(next) } else { @act }
   revised.set(nearest_cue(@moment), next)
   preview_act(revised)
@@ -94,8 +117,13 @@ pub fn preview(take next: Stack) {
 
 fn preview_act(take next: Act) {
   if @before_gesture is none { @before_gesture = @act }
-  @act = next
+  adopt(next)
   resume()
+}
+
+fn adopt(take next: Act) {
+  if next != @act { @performance = none }
+  @act = next
 }
 
 pub fn finish_gesture() {
@@ -109,10 +137,10 @@ pub fn finish_gesture() {
 }
 
 pub fn cancel_gesture() {
-  if @before_gesture.take() is some(before) { @act = before }
+  if @before_gesture.take() is some(before) { adopt(before) }
 }
 
-pub fn change(take next: Stack) {
+pub fn change(next: Stack) {
   finish_gesture()
   preview(next)
   finish_gesture()
@@ -129,6 +157,7 @@ pub fn step_back() {
   finish_gesture()
   (later, shown) = (@act, @moment)
   if @history.undo(edit @act) { @last_changed_at = none }
+  if @act != later { @performance = none }
   changed = Cue.all.filter(each => @act.stack(each) != later.stack(each))
   show(changed.min_by(each => (each.moment - shown).abs())?.moment else shown)
 }
@@ -139,10 +168,13 @@ pub fn show(next: MomentNumber) {
   resume()
 }
 
-// Takes back the step that toppled the pose on show. If other steps have come since, they're kept,
-// and this pose alone gets the last angles in which it stands.
+// After a performance, all three poses are kept. Otherwise this takes back the step that toppled
+// the pose on show. If other steps have come since, that pose alone gets the last angles that
+// stand.
 pub fn climb_back() {
   finish_gesture()
+  if @phase is :performed(_) { return resume() }
+
   fallen = @cue else return
   var past = copy @history, earlier = copy @act
   if past.undo(edit earlier) and stands(earlier.stack(fallen), @level) { return step_back() }
@@ -158,20 +190,47 @@ pub fn climb_back() {
 
 pub fn topple() {
   finish_gesture()
-  @ruling = :tumbled
+  @phase = :judged(:tumbled)
 }
 
 pub fn face_banker() {
   finish_gesture()
-  if @level is :moving(_) { return }
+  match @level {
+    :still(still) => {
+      @phase = :judged(@prospect)
+      if @prospect is :approved(stars) { savings.record(still, Best { stars, stack: @stack }) }
+    }
+    :moving(routine) => follow(Performance(routine, @act))
+  }
+}
 
-  @ruling = @prospect
-  if @prospect is :approved(stars) { savings.record(@scene, Best { stars, stack: @stack }) }
+// Plays the next moment, or gives the verdict once the last has been seen.
+pub fn play_on() {
+  if not @is_performing { return }
+
+  var next = @performance else panic("a change stops a performance before it drops it")
+  if next.is_over() { return conclude(next) }
+
+  next.advance()
+  follow(next)
+}
+
+fn follow(take latest: Performance) {
+  @performance = latest
+  @moment = latest.moment()
+  @phase = :performing
+  if latest.has_tumbled() { conclude(latest) }
+}
+
+fn conclude(whole: Performance) {
+  outcome = whole.outcome()
+  @moment = outcome.moment
+  @phase = :performed(outcome.verdict)
 }
 
 pub fn toggle_hint() { @shows_hint = not @shows_hint }
 
-pub fn resume() { @ruling = none }
+pub fn resume() { @phase = :posing }
 
 pub fn open(next: Level) {
   if next == @level { return }
@@ -191,6 +250,7 @@ pub fn begin_again() {
 fn enter(next: Level) {
   @level = next
   @act = @drafts.get(next) else starting_act(next)
+  @performance = none
   @history.clear()
   @last_changed_at = none
   @shows_hint = is_newcomer(next)

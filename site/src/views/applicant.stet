@@ -1,4 +1,4 @@
-// The children in their coat, over the adult's outline. The coat closes for the verdict.
+// The children in their coat, over the adult's outline. The coat closes for the banker.
 import ../falling
 import ../game
 import ./clothes { Disguise, Lining, Shadow }
@@ -9,28 +9,27 @@ import ./plumb { PlumbLines, footing }
 
 pub view Applicant() {
   live bodies = [game.skeleton.bottom, game.skeleton.middle, game.skeleton.top]
-  live is_posing = game.ruling is none
   live mood = if footing(game.balance.shakiest()) == :steady { Mood.calm } else { Mood.worried }
 
-  if @is_posing {
+  if game.is_posing {
     <g class="wanted"><Shadow pieces={game.figure.silhouette.pieces}/></g>
   }
   <g class.teetering={falling.is_teetering}>
     <Lining pieces={game.silhouette.pieces}/>
-    if @is_posing { <Lumps/> }
+    if game.is_posing { <Lumps/> }
     <Kids bodies={@bodies} mood={@mood}/>
     <Disguise
       outfit={game.outfit}
       skeleton={game.skeleton}
       mood={@mood}
-      is_closed={not @is_posing}
+      is_closed={not game.is_posing}
     />
   </g>
   if game.ruling is not some(:approved(_)) {
     <DottedLine/>
     if game.finding is some(finding) { <Ruler finding={finding}/> }
   }
-  if @is_posing {
+  if game.is_posing {
     <PlumbLines/>
     if game.cue is not none { <Grips/> }
   }

@@ -41,7 +41,7 @@ view Seating() {
   </sortable.Column>
   <p class="how">
     if game.cue is none {
-      "Only the poses at 0, 10 and 20 can be bent. "
+      "Go to moment 0, 10 or 20 to bend a limb. "
     } else {
       "In the picture, drag a dot to bend a limb, or a head to lean. "
     }

@@ -51,7 +51,7 @@ view MainButton(on.finish) {
 
   fn go_on() {
     match game.ruling {
-      none => commands.run(:face_banker)
+      none => commands.run(if game.is_performing { :stop } else { :face_banker })
       some(:approved(_)) => if @next is some(scene) {
         commands.open(:still(scene))
       } else {
@@ -65,7 +65,7 @@ view MainButton(on.finish) {
   // The second half of a double click would dismiss the verdict before anyone had seen it.
   <button class="primary main" on.click={if event.click_count < 2 { go_on() }}>
     match game.ruling {
-      none => "Face the banker"
+      none => if game.is_performing { "Stop" } else { "Face the banker" }
       some(:approved(_)) => if @next is none { "See the offer" } else { "Next scene" }
       some(:refused) => "Try again"
       some(:tumbled) => "Climb back up"

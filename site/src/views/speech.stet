@@ -22,8 +22,9 @@ live watched_height = if game.has_fallen {
 
 pub live gaze = ((@watched_height - 140.0) / 100.0).clamp(-1.0, 1.0)
 
+// A screen reader waits for the closing remark, since it couldn't keep up with a performance.
 pub view Speech() {
-  <p class="speech" role="status" aria-label="Mr. Farthing says">
+  <p class="speech" role="status" aria-label="Mr. Farthing says" aria-busy={game.is_performing}>
     <svg class="speaker" viewBox="-19 -34 36 37" aria-hidden="true">
       <g transform="scale(1 -1)"><Head manner={@manner} gaze={@gaze}/></g>
     </svg>

@@ -1,20 +1,31 @@
-// A routine's 21 moments, under the picture.
+// A routine's 21 moments, under the picture, and how each fared when it was last performed.
 import browser
 import ../commands
 import ../dragging
 import ../game
 import ../rules/moments { Cue, cue_at, last_moment }
 import ../rules/routines { Routine }
+import ../rules/verdict { Verdict }
 
 pub view Timeline(routine: Routine) {
-  live doing = if game.cue is none { "between poses" } else { "the {game.scene.name}" }
+  live doing = if game.is_performing {
+    "performing"
+  } else if game.cue is none {
+    "between poses"
+  } else {
+    "the {game.scene.name}"
+  }
 
   <div class="timeline">
     <p class="now"><b>"Moment {game.moment}"</b>" " <span>{@doing}</span></p>
     <div class="track" on.mount={dragging.watch_controls(element)}>
-      <ol>
+      <ol aria-label="How each moment fared">
         for moment in 0..=last_moment {
-          <li class.cue={cue_at(moment) is not none}></li>
+          <li class.cue={cue_at(moment) is not none}>
+            if game.performance?.played.get(moment) is some(glimpse) {
+              <Mark moment={moment} verdict={glimpse.verdict()}/>
+            }
+          </li>
         }
       </ol>
       <input
@@ -35,4 +46,25 @@ pub view Timeline(routine: Routine) {
       }
     </div>
   </div>
+}
+
+view Mark(moment: Int, verdict: Verdict) {
+  live words = match verdict {
+    :approved(stars) => stars.with_noun("star", "stars")
+    :refused => "refused"
+    :tumbled => "tumbled"
+  }
+
+  <span
+    class="mark earned-{verdict.stars()}"
+    class.tumbled={verdict is :tumbled}
+    role="img"
+    aria-label="Moment {moment}: {@words}"
+  >
+    match verdict {
+      :approved(stars) => "{stars}"
+      :refused => "×"
+      :tumbled => "↓"
+    }
+  </span>
 }
