@@ -12,7 +12,13 @@ import ./views/stage { Stage }
 
 // Forgetting the stars needs a yes, and no new code can go around that by saving for itself.
 claim before savings.forget() { dialog.confirm returned true }
-claim never uses Storage.set except [savings.record, savings.forget, sound.toggle]
+
+claim never uses Storage.set except [
+  savings.record,
+  savings.record_routine,
+  savings.forget,
+  sound.toggle,
+]
 
 view Page() {
   var listener = shortcuts.Listener()

@@ -9,7 +9,7 @@ import ./rules/moments { MomentNumber }
 import ./rules/pose { Side }
 import ./rules/stack { Tier }
 
-pub type Action = undo | climb_back | start_over | face_banker | let_go | stop
+pub type Action = undo | climb_back | start_over | use_best | face_banker | let_go | stop
 
 // A literal would do, but the prover can't tell that it's a shortcut, and the page's claim needs
 // to.
@@ -32,6 +32,7 @@ pub fn run(wanted: Action) {
     :undo => if not was_dragging { game.step_back() }
     :climb_back => game.climb_back()
     :start_over => game.start_over()
+    :use_best => if game.best_pose is some(best) { game.change(game.pose.posed_like(best)) }
     :face_banker => game.face_banker()
     :let_go => {}
     :stop => if game.is_performing { game.resume() }

@@ -1,5 +1,5 @@
 // Steps and questions that the page tests share.
-import test_tabs { BrowserTab, css, open_tab, role }
+import test_tabs { BrowserTab, css, open_blank_tab, open_tab, role }
 import ./rules/handles { Handle }
 import ./rules/rehearsals { Setting }
 import ./rules/scenes { Scene }
@@ -102,8 +102,15 @@ pub fn coat(tab: BrowserTab) -> Text? { tab.attribute(css(".cloth-coat"), "d") }
 pub fn gauge(tab: BrowserTab) -> List<Text> { tab.texts(css(".plumb text")) }
 pub fn has_fallen(tab: BrowserTab) -> Bool { tab.count(css(".faller")) == 3 }
 
-pub fn earned(tab: BrowserTab) -> List<Int> {
-  tab.texts(css("[aria-label=Scenes] .stars")).map(stars => stars.split_text("★").list().size - 1)
+pub fn earned(tab: BrowserTab, list: Str = "Scenes") -> List<Int> {
+  tab.texts(css("[aria-label={list}] .stars")).map(stars => stars.split_text("★").list().size - 1)
 }
 
 pub const progress_key = "three-children-one-coat.progress"
+
+pub fn open_saved(saved: Str) -> BrowserTab {
+  tab = open_blank_tab()
+  tab.store(:local, progress_key, saved)
+  tab.visit("/")
+  tab
+}

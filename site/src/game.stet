@@ -74,6 +74,13 @@ pub live prospect = judge(@balance.is_steady(), @gap, @standard)
 pub live has_fallen = @ruling is some(:tumbled)
 pub live can_undo = @history.can_undo()
 
+// What's saved for the still scene of the pose on show.
+pub live best_pose: Stack? = if @cue is none {
+  none
+} else {
+  savings.progress.bests.get(@scene)?.stack
+}
+
 // The rules are proved of what they're given. These check, after each event of every test, that
 // they're given this stack and this scene, and that a verdict never outlasts its pose.
 tested claim @skeleton == Skeleton(@stack) and @outfit == disguise.dress(@stack)
@@ -103,9 +110,13 @@ fn stands(posed: Stack, setting: Level) -> Bool {
 
 // A saved pose may have been edited by hand, so it's only used if it stands.
 fn starting_act(setting: Level) -> Act {
-  :still(still) = setting else return setting.opening()
-  best = savings.progress.bests.get(still) else return setting.opening()
-  if stands(best.stack, setting) { Act(best.stack) } else { setting.opening() }
+  saved = match setting {
+    :still(still) => savings.progress.bests.get(still).map(best => Act(best.stack))
+    :moving(routine) => savings.progress.routines.get(routine).map(best => best.act)
+  }
+
+  best = saved else return setting.opening()
+  if Cue.all.all(each => stands(best.stack(each), setting)) { best } else { setting.opening() }
 }
 
 // Shows a pose as part of a gesture that's still going on.
@@ -226,6 +237,7 @@ fn conclude(whole: Performance) {
   outcome = whole.outcome()
   @moment = outcome.moment
   @phase = :performed(outcome.verdict)
+  if outcome.verdict is :approved(_) { savings.record_routine(whole) }
 }
 
 pub fn toggle_hint() { @shows_hint = not @shows_hint }

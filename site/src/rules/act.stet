@@ -1,10 +1,13 @@
 // All that the player decides in a routine: three poses, with one order and one choice of sleeves.
+import json { Json }
 import ./moments { Cue, MomentNumber, angle_at, moves_evenly }
 import ./pose { Joint }
 import ./stack { Stack, Tier, have_one_cast }
 
 pub type Act { stacks: [Stack; 3] }
   claim have_one_cast(@stacks[0], @stacks[1]) and have_one_cast(@stacks[0], @stacks[2])
+
+pub Act is Json
 
 // An act in which nobody moves.
 pub fn Act.new(stack: Stack) -> Act {

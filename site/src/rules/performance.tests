@@ -3,14 +3,8 @@ import ./helpers { jiggled }
 import ./moments { Cue }
 import ./solutions { solved }
 import ./rehearsals {
-  Setting, arm_raised, finishing_touches, one_star, sitting, two_stars, with_otis_in_sleeve,
-  with_settings,
-}
-
-fn performed(routine: Routine, act: Act) -> Performance {
-  var performance = Performance(routine, act)
-  while not performance.is_over() { performance.advance() }
-  performance
+  Setting, arm_raised, finishing_touches, one_star, performed, sitting, two_stars,
+  with_otis_in_sleeve, with_settings,
 }
 
 fn closing(routine: Routine, act: Act) -> (Verdict, Int, Int, Place?) {

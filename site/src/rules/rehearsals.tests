@@ -2,6 +2,7 @@
 // greeting's.
 import ./act { Act }
 import ./moments { Cue }
+import ./performance { Performance }
 import ./pose { Joint }
 import ./routines { Routine }
 import ./stack { Tier }
@@ -54,6 +55,12 @@ pub fn with_otis_in_sleeve(settings: [Setting]) -> Act {
   var stack = routines.opening().stack(:start)
   stack.put_in_sleeve(:near, :otis)
   with_settings(Act(stack), settings)
+}
+
+pub fn performed(routine: Routine, act: Act) -> Performance {
+  var performance = Performance(routine, act)
+  while not performance.is_over() { performance.advance() }
+  performance
 }
 
 // What a routine needs for three stars, once each pose has its still scene's answer.

@@ -18,7 +18,9 @@ pub view Agenda(on.finish) {
       }
     </nav>
     <nav aria-label="Routines">
-      for routine in Routine.all { <Entry level={:moving(routine)} stars={0}/> }
+      for routine in Routine.all {
+        <Entry level={:moving(routine)} stars={savings.progress.routine_stars(routine)}/>
+      }
     </nav>
   </div>
 }

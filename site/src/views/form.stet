@@ -47,16 +47,12 @@ pub view Form(on.finish) {
 
 // This stays one button whatever it says, so that it keeps the focus.
 view MainButton(on.finish) {
-  live next = savings.progress.unpassed(from: game.scene)
+  live next = savings.progress.after(game.level)
 
   fn go_on() {
     match game.ruling {
       none => commands.run(if game.is_performing { :stop } else { :face_banker })
-      some(:approved(_)) => if @next is some(scene) {
-        commands.open(:still(scene))
-      } else {
-        on.finish()
-      }
+      some(:approved(_)) => if @next is some(level) { commands.open(level) } else { on.finish() }
       some(:refused) => game.resume()
       some(:tumbled) => commands.run(:climb_back)
     }

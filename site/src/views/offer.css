@@ -17,4 +17,6 @@ h2 { margin: 0; font: 700 clamp(1.7rem, 6vw, 2.5rem) / 1.1 var(--font-heading); 
 .gallery li { width: max(14.2%, 4.2rem); margin: 0; color: #8a6410; }
 .gallery svg { display: block; width: 100%; overflow: visible; fill: var(--ink); }
 .total { color: #76623c; }
+.routines { display: flex; flex-wrap: wrap; justify-content: center; gap: 0.1rem 1.5rem; padding: 0.6rem 0 0; border-top: 1px solid #b8923a; color: #8a6410; list-style: none; }
+.routines li { margin: 0; }
 footer { display: flex; justify-content: center; gap: 0.75rem; }

@@ -3,6 +3,7 @@ import widgets/dialog
 import ../game
 import ../rules/disguise { dress }
 import ../rules/progress { all_stars }
+import ../rules/routines { Routine }
 import ../rules/scenes { Scene }
 import ../savings
 import ./clothes { Shadow }
@@ -43,6 +44,11 @@ pub view Offer(on.close) {
         "Each one more takes half a point off the rate."
       }
     </p>
+    <ul class="routines" aria-label="The second interview">
+      for routine in Routine.all {
+        <li>"{routine.title} "<StarRow count={savings.progress.routine_stars(routine)}/></li>
+      }
+    </ul>
     <footer>
       <button class="ghost" on.click={await apply_again()}>"Apply again"</button>
       <button class="primary" autofocus on.click={on.close()}>"Back to the bank"</button>

@@ -1,7 +1,8 @@
 import json
-import test_tabs { BrowserTab, css, open_blank_tab, open_tab, role }
-import ../driver { earned, is_waving, progress_key, solve, stamp }
-import ../rules/progress { Best, Progress }
+import test_tabs { BrowserTab, css, open_tab, role, wait }
+import ../driver { earned, is_waving, open_saved, solve, stamp }
+import ../rules/progress { Best, BestAct, Progress }
+import ../rules/routines
 
 with test_tabs
 
@@ -23,16 +24,15 @@ test "a whole interview, played with the pointer, ends in the best offer" {
   expect tab.count(role(:dialog)) == 0 and tab.is_visible(role(:button, "Offer"))
 }
 
-// The scenes have 1, 2, 3, 1, 2, 3 and 1 stars.
+// The scenes have 1, 2, 3, 1, 2, 3 and 1 stars, and the signature has 2.
 fn open_offer() -> BrowserTab {
   var saved = Progress {}
   for index, scene in Scene.all {
     saved.record(scene, Best { stars: index % 3 + 1, stack: scene.opening() })
   }
 
-  tab = open_blank_tab()
-  tab.store(:local, progress_key, json.encode(saved))
-  tab.visit("/")
+  saved.routines[:signature] = BestAct { stars: 2, act: routines.opening() }
+  tab = open_saved(json.encode(saved))
   tab.click("Offer")
   tab
 }
@@ -46,6 +46,21 @@ test "eight missing stars cost four points, and the gallery shows each scene's o
   expect tab.attribute(css(".gallery li:nth-child(2) path:nth-child(8)"), "d") != coat
 }
 
+test "the offer shows the routines' stars" {
+  expect open_offer().texts(css(".routines li"))
+    == ["The greeting ☆☆☆", "The signature ★★☆", "The getaway ☆☆☆"]
+}
+
+test "opening the offer stops a performance" {
+  tab = open_offer()
+  tab.click("Back to the bank")
+  tab.click("The greeting")
+  tab.click("Face the banker")
+  tab.click("Offer")
+  wait(5s)
+  expect stamp(tab).is_empty()
+}
+
 test "applying again asks first, and then forgets everything" {
   tab = open_offer()
   tab.click("Apply again")
@@ -54,6 +69,7 @@ test "applying again asks first, and then forgets everything" {
   tab.click("Apply again")
   tab.click("Tear it up")
   expect earned(tab) == [0, 0, 0, 0, 0, 0, 0] and is_waving(tab) and tab.count(role(:dialog)) == 0
+  expect earned(tab, "Routines") == [0, 0, 0]
 
   solve(tab, :queue)
   tab.click("Face the banker")

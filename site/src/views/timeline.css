@@ -1,6 +1,6 @@
 .timeline {
   display: grid;
-  grid-template: "now track" auto "now cues" auto / 6.5rem minmax(0, 1fr);
+  grid-template: "now track best" auto "now cues best" auto / 6rem minmax(0, 1fr) auto;
   align-items: center;
   gap: 0 0.75rem;
   margin-top: 0.4rem;
@@ -10,6 +10,7 @@
   color: var(--ink);
 }
 
+.best { grid-area: best; }
 .now { grid-area: now; display: grid; color: #76623c; font-size: 0.78rem; line-height: 1.2; }
 .now b { color: var(--ink); font: 700 1.05rem / 1.2 var(--font-heading); white-space: nowrap; }
 

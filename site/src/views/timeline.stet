@@ -45,6 +45,9 @@ pub view Timeline(routine: Routine) {
         </button>
       }
     </div>
+    <button class="small best" disabled={game.best_pose is none} on.click={commands.run(:use_best)}>
+      "Use my best"
+    </button>
   </div>
 }
 
