@@ -25,6 +25,7 @@ test "an arm that's pulled across the room keeps its length" {
 
 test "the part under the pointer is named" {
   tab = open_tab("/")
+  tab.click("Hint")
   point_at(tab, at(48.0, 140.0))
   expect tab.texts(css(".lit text")) == ["Otis’s near hand"]
   point_at(tab, at(-34.0, 74.0))

@@ -10,7 +10,7 @@ const fall_milliseconds = 850.0
 // This runs from 0 to 1 as the children fall.
 pub var progress = 0.0
 
-live is_held_up = dragging.is_holding or seating.is_row_lifted
+pub live is_held_up = dragging.is_holding or seating.is_row_lifted
 
 pub live is_teetering =
   game.is_posing and game.cue is not none and not game.balance.is_steady() and not @is_held_up

@@ -1,11 +1,21 @@
-// The dots that show what can be dragged, and the name of the one under the pointer.
+// The dots that show what can be dragged, and the name of the one that's under the pointer, or
+// that the hint blames.
 import ../dragging
+import ../falling
 import ../game
 import ../rules/handles { Handle }
 import ../rules/skeleton { head_radius }
 import ./paths
 
 pub view Grips() {
+  live blamed: Handle? = if game.shows_hint
+      and not falling.is_held_up
+      and game.finding?.difference is some(:lump(gap)) {
+    handles.nearest(game.skeleton, gap.stray.point(), F64.infinity())
+  } else {
+    none
+  }
+
   for index, handle in handles.all.reversed() key index {
     <g
       class="child-{game.stack.child(handle.tier).name}"
@@ -19,7 +29,7 @@ pub view Grips() {
       }
     </g>
   }
-  if dragging.lit is some(handle) { <Highlight handle={handle}/> }
+  if (dragging.lit else @blamed) is some(handle) { <Highlight handle={handle}/> }
 }
 
 view Highlight(handle: Handle) {
