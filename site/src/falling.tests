@@ -201,3 +201,28 @@ test "each move of a slider buys more time, so the keyboard can rescue a stack t
   wait(500ms)
   expect has_fallen(tab)
 }
+
+test "a tumble moves the focus from a slider to Climb back up, every time" {
+  set_time_limit(120s)
+  tab = open_tab("/")
+  tab.click(each("The queue", "The greeting"))
+  tab.click(role(:tab, "Maud"))
+  for _ in 0..2 {
+    tab.press_in("Lean", "home")
+    wait(3s)
+    expect has_fallen(tab) and tab.is_focused("Climb back up")
+    tab.press("enter")
+    expect not has_fallen(tab) and tab.value("Lean") == "0"
+  }
+}
+
+test "a tumble moves the focus from the timeline or a row too, but not from another button" {
+  set_time_limit(120s)
+  tab = open_tab("/")
+  tab.click("The greeting")
+  pull(tab, mauds_head, far_forward)
+  target = each("Timeline", "Move Pip", "Hint")
+  tab.focus(target)
+  wait(3s)
+  expect has_fallen(tab) and tab.is_focused(if target == "Hint" { target } else { "Climb back up" })
+}

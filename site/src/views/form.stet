@@ -49,6 +49,14 @@ pub view Form(on.finish) {
 view MainButton(on.finish) {
   live next = savings.progress.after(game.level)
 
+  // Fallen children's controls are inert, so they'd drop the focus. It's left alone anywhere else.
+  task catch_focus {
+    run while game.has_fallen
+
+    controls = Window.find(".crew input, .crew button, .timeline input", "id")
+    if controls.any(((_, has_focus)) => has_focus) { Window.focus("go-on") }
+  }
+
   fn go_on() {
     match game.ruling {
       none => commands.run(if game.is_performing { :stop } else { :face_banker })
@@ -59,7 +67,7 @@ view MainButton(on.finish) {
   }
 
   // The second half of a double click would dismiss the verdict before anyone had seen it.
-  <button class="primary main" on.click={if event.click_count < 2 { go_on() }}>
+  <button id="go-on" class="primary main" on.click={if event.click_count < 2 { go_on() }}>
     match game.ruling {
       none => if game.is_performing { "Stop" } else { "Face the banker" }
       some(:approved(_)) => if @next is none { "See the offer" } else { "Next scene" }
