@@ -22,3 +22,11 @@ main.moving { grid-template-columns: minmax(0, 1fr) 27.5rem; }
   h1 { font-size: 1.35rem; }
   main { display: flex; flex-direction: column; align-items: stretch; gap: 0.5rem; padding: 0.5rem; border-radius: 10px; background: var(--paper); }
 }
+
+/* There the picture and any timeline are pinned to the top, and leave room under them for a tab of
+   sliders. A control that gets the focus is scrolled clear of them. */
+@media (max-width: 54rem) and (min-height: 36rem) {
+  main { --unpinned: 17rem; --timeline: 0rem; }
+  main.moving { --timeline: 6rem; }
+  main :global(.form :is(input, button)) { scroll-margin-top: calc(100dvh - var(--unpinned)); }
+}

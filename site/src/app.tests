@@ -1,4 +1,4 @@
-import test_tabs { css, open_tab, role }
+import test_tabs { BrowserTab, css, open_tab, role, wait }
 import ./driver { otis_hand, points_of, pull }
 import ./rules/adult { Place }
 import ./rules/anatomy { could_be_called }
@@ -118,4 +118,41 @@ test "every limb is drawn where the skeleton has it, and every handle's dot is o
   for (child, place) in [("otis", "46.3 136"), ("maud", "0 61"), ("maud", "0 33")] {
     expect tab.count(css(".child-{child}[transform^='translate({place})'] > .grip")) == 1
   }
+}
+
+// It's wholly on the screen, and below whatever is pinned there.
+fn is_in_view(tab: BrowserTab, target: Str, below: F64 = 0.0) -> Bool {
+  box = tab.bounding_box(target)
+  box.y >= below - 0.5 and box.y + box.height <= 844.5
+}
+
+fn picture_bottom(tab: BrowserTab) -> F64 {
+  box = tab.bounding_box(css(".picture"))
+  box.y + box.height
+}
+
+test "on a phone the picture stays in view, with every slider and the timeline" {
+  set_time_limit(120s)
+  tab = open_tab("/")
+  tab.resize(390, 844)
+  title = each("The queue", "The greeting")
+  tab.click(title)
+  expect is_in_view(tab, css(".frame")) and not tab.overflows_horizontally(css("html"))
+  if title == "The greeting" { expect is_in_view(tab, "Timeline") }
+
+  tab.click(role(:tab, "Maud"))
+  tab.type("Far knee", "10")
+  tab.scroll_by(css("html"), 0.0, 2000.0)
+  expect is_in_view(tab, css(".frame")) and tab.bounding_box(css(".frame")).height > 440.0
+  for target in [role(:tab, "Maud"), "Lean", "Far knee"] {
+    expect is_in_view(tab, target, below: picture_bottom(tab))
+  }
+
+  if title == "The greeting" { expect is_in_view(tab, "Timeline") }
+
+  // The button that takes the focus was behind the picture.
+  tab.press_in("Lean", "home")
+  wait(3s)
+  expect is_in_view(tab, css(".frame")) and tab.is_focused("Climb back up")
+  expect is_in_view(tab, "Climb back up", below: picture_bottom(tab))
 }

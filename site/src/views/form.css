@@ -18,7 +18,7 @@ h2 { margin: 0; font: 700 1.7rem / 1.15 var(--font-heading); }
 
 @media (max-width: 54rem) {
   .form { display: contents; }
-  hgroup { order: -4; min-height: 0; }
+  hgroup { order: -5; min-height: 0; }
   h2 { font-size: 1.3rem; }
   .count { display: none; }
   .request { margin: 0; font-size: 1rem; }

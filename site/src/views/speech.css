@@ -37,7 +37,7 @@
   .speech {
     position: static;
     translate: none;
-    order: -1;
+    order: -4;
     display: flex;
     align-items: center;
     justify-content: space-between;

@@ -32,33 +32,35 @@ pub view Stage() {
   )
 
   <div class="stage">
-    <div class="frame">
-      <svg
-        class="room"
-        viewBox="{left} {-top} {width} {height}"
-        role="img"
-        aria-label="The bank"
-        class.pointing={dragging.lit is not none and game.cue is not none and not game.has_fallen}
-        class.dragging={dragging.is_dragging}
-        on.pointerdown={dragging.press(event, in_room(event))}
-        on.pointermove={dragging.move(event, in_room(event))}
-        on.pointerup={dragging.release(event)}
-        on.pointercancel={dragging.interrupt(event)}
-        on.pointerleave={dragging.leave()}
-      >
-        <g transform="scale(1 -1)">
-          <Hall/>
-          <g transform="translate({@counter} 0)">
-            <Banker scene={game.scene} manner={speech.manner} gaze={speech.gaze}/>
-            <Counter scene={game.scene}/>
+    <div class="picture">
+      <div class="frame">
+        <svg
+          class="room"
+          viewBox="{left} {-top} {width} {height}"
+          role="img"
+          aria-label="The bank"
+          class.pointing={dragging.lit is not none and game.cue is not none and not game.has_fallen}
+          class.dragging={dragging.is_dragging}
+          on.pointerdown={dragging.press(event, in_room(event))}
+          on.pointermove={dragging.move(event, in_room(event))}
+          on.pointerup={dragging.release(event)}
+          on.pointercancel={dragging.interrupt(event)}
+          on.pointerleave={dragging.leave()}
+        >
+          <g transform="scale(1 -1)">
+            <Hall/>
+            <g transform="translate({@counter} 0)">
+              <Banker scene={game.scene} manner={speech.manner} gaze={speech.gaze}/>
+              <Counter scene={game.scene}/>
+            </g>
+            <Props scene={game.scene}/>
+            if game.has_fallen { <Heap/> } else { <Applicant/> }
           </g>
-          <Props scene={game.scene}/>
-          if game.has_fallen { <Heap/> } else { <Applicant/> }
-        </g>
-      </svg>
-      if game.ruling is some(verdict) { <Stamp verdict={verdict}/> }
+        </svg>
+        if game.ruling is some(verdict) { <Stamp verdict={verdict}/> }
+      </div>
+      if game.level is :moving(routine) { <Timeline routine={routine}/> }
     </div>
-    if game.level is :moving(routine) { <Timeline routine={routine}/> }
     <Speech/>
     if game.shows_hint and not game.has_fallen {
       <p class="whisper" role="status"><b>"Psst! "</b>{game.level.hint()}</p>
