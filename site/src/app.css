@@ -12,8 +12,10 @@ hgroup { display: block; }
 hgroup p { margin: 0; color: var(--brass); font: italic 0.98rem var(--font-heading); }
 main { display: grid; grid-template-columns: minmax(0, 1fr) 22.5rem; gap: 1rem; align-items: start; }
 
-/* A narrower picture is shorter, which leaves room for the timeline under it. */
-main.moving { grid-template-columns: minmax(0, 1fr) 27.5rem; }
+/* Where height is scarce, a narrower picture leaves room for the timeline under it. */
+@media (min-aspect-ratio: 7 / 5) {
+  main.moving { grid-template-columns: minmax(0, 1fr) 27.5rem; }
+}
 
 /* On a narrow screen the form and the stage are one sheet, with the stage just under its heading. */
 @media (max-width: 54rem) {

@@ -29,16 +29,22 @@ pub view Grips() {
       }
     </g>
   }
-  if (dragging.lit else @blamed) is some(handle) { <Highlight handle={handle}/> }
+  if dragging.lit is some(handle) {
+    <Highlight handle={handle}/>
+  } else if @blamed is some(handle) {
+    // A head's name would hide the ruler's label, when the lump is its hat.
+    <Highlight handle={handle} is_named_below={handle.part == :head}/>
+  }
 }
 
-view Highlight(handle: Handle) {
+view Highlight(handle: Handle, is_named_below: Bool = false) {
   live point = handle.position(game.skeleton)
   live radius = if handle.part == :head { head_radius + 1.5 } else { 4.4 }
+  live baseline = if is_named_below { -@radius - 7.0 } else { @radius + 3.5 }
 
   <g class="lit" transform={paths.placed(@point)}>
     <circle class="glow" r={@radius}/>
     <circle class="ring" r={@radius}/>
-    <text transform="translate(0 {@radius + 3.5}) scale(1 -1)">{handle.label(game.stack)}</text>
+    <text transform="translate(0 {@baseline}) scale(1 -1)">{handle.label(game.stack)}</text>
   </g>
 }

@@ -1,5 +1,5 @@
 .stage { position: relative; container-type: inline-size; }
-.frame { position: relative; overflow: hidden; border-radius: 10px; }
+.frame { position: relative; container-type: inline-size; overflow: hidden; border-radius: 10px; }
 .room { display: block; width: 100%; max-width: none; user-select: none; -webkit-user-select: none; touch-action: none; }
 .pointing { cursor: grab; }
 .dragging { cursor: grabbing; }

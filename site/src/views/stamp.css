@@ -34,6 +34,6 @@
 }
 
 @media (max-width: 54rem) {
-  .stamp { top: 1.6rem; right: 3%; bottom: auto; }
-  .tumbled { top: 7.6rem; right: 20%; }
+  .stamp { top: 6%; right: 3%; bottom: auto; font-size: min(1.1rem, 5cqw); }
+  .tumbled { top: 27%; right: 20%; }
 }
