@@ -1,7 +1,7 @@
 // All that the player decides in a routine: three poses, with one order and one choice of sleeves.
 import json { Json }
 import ./moments { Cue, MomentNumber, angle_at, moves_evenly }
-import ./pose { Joint }
+import ./pose { Joint, Pose }
 import ./stack { Stack, Tier, have_one_cast }
 
 pub type Act { stacks: [Stack; 3] }
@@ -36,9 +36,21 @@ pub fn Act.set(edit self, cue: Cue, stack: Stack) {
   @stacks = stacks
 }
 
-spec fn is_on_its_way(stack: Stack, act: Act, moment: Int, tier: Tier, joint: Joint) -> Bool {
+// Each moment is a stack like any other, so all that's proved of limbs, sleeves and the coat holds.
+pub fn Act.at(self, moment: MomentNumber) -> Stack {
+  claim every cue: Cue { have_one_cast(result, @stack(cue)) }
+  claim every tier: Tier { is_on_its_way(result.pose(tier), self, tier, moment) }
+
+  @stacks[0].with_poses([
+    @pose_at(:bottom, moment),
+    @pose_at(:middle, moment),
+    @pose_at(:top, moment),
+  ])
+}
+
+spec fn has_moved(pose: Pose, joint: Joint, act: Act, tier: Tier, moment: Int) -> Bool {
   moves_evenly(
-    stack.pose(tier).angle(joint),
+    pose.angle(joint),
     act.stack(:start).pose(tier).angle(joint),
     act.stack(:middle).pose(tier).angle(joint),
     act.stack(:finish).pose(tier).angle(joint),
@@ -46,24 +58,24 @@ spec fn is_on_its_way(stack: Stack, act: Act, moment: Int, tier: Tier, joint: Jo
   )
 }
 
-// Each moment is a stack like any other, so all that's proved of limbs, sleeves and the coat holds.
-pub fn Act.at(self, moment: MomentNumber) -> Stack {
-  claim every cue: Cue { have_one_cast(result, @stack(cue)) }
-  claim every tier: Tier {
-    every joint: Joint { is_on_its_way(result, self, moment, tier, joint) }
-  }
+spec fn is_on_its_way(pose: Pose, act: Act, tier: Tier, moment: Int) -> Bool {
+  every joint: Joint { has_moved(pose, joint, act, tier, moment) }
+}
 
-  var stack = @stacks[0]
-  for tier in Tier.all {
-    [start, middle, finish] = @stacks.map(each => each.pose(tier)) else panic("there are three")
-    for joint in Joint.all {
-      stack.turn(
-        tier,
-        joint,
-        angle_at(start.angle(joint), middle.angle(joint), finish.angle(joint), moment),
-      )
+fn Act.pose_at(self, tier: Tier, moment: MomentNumber) -> Pose {
+  claim is_on_its_way(result, self, tier, moment)
+
+  start = @stack(:start).pose(tier)
+  middle = @stack(:middle).pose(tier)
+  finish = @stack(:finish).pose(tier)
+  var pose = start
+  for done, joint in Joint.all {
+    invariant every turned: Joint {
+      Int(turned) >= done or has_moved(pose, turned, self, tier, moment)
     }
+
+    pose.turn(joint, angle_at(start.angle(joint), middle.angle(joint), finish.angle(joint), moment))
   }
 
-  stack
+  pose
 }

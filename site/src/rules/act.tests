@@ -1,5 +1,4 @@
 import ./helpers { scrambled }
-import ./pose { Pose }
 
 test "a change of order or sleeves reaches every moment, and leaves the other poses' angles" {
   var act = Act(Stack(top: Pose(lean: 10)))

@@ -57,6 +57,13 @@ pub fn Performance.advance(edit self) {
   @played.push(Glimpse(@routine, @act, @played.size))
 }
 
+// The square of the ruler's length, from its two ends.
+spec fn unrounded(glimpse: Glimpse) -> Int {
+  finding = glimpse.finding else return 0
+  (from, to) = (finding.difference.gap().stray, finding.difference.gap().nearest)
+  (from.x - to.x) * (from.x - to.x) + (from.y - to.y) * (from.y - to.y)
+}
+
 // The verdict, and the moment that it's about.
 pub data Outcome { verdict: Verdict, moment: MomentNumber }
 
@@ -73,8 +80,8 @@ pub fn Performance.outcome(self) -> Outcome {
 
   // No moment has a wider gap than the one that he judges, and no earlier one has as wide a gap.
   claim result.verdict is :tumbled or every moment in 0..=20 {
-    gap = Glimpse(@routine, @act, moment).squared_gap()
-    if moment < result.moment { gap < judged.squared_gap() } else { gap <= judged.squared_gap() }
+    gap = unrounded(Glimpse(@routine, @act, moment))
+    if moment < result.moment { gap < unrounded(judged) } else { gap <= unrounded(judged) }
   }
 
   if @has_tumbled() { return Outcome { verdict: :tumbled, moment: @moment() } }

@@ -1,7 +1,7 @@
 // The second interview, in which the adult moves through three scenes' figures.
 import ./act { Act }
 import ./adult { Posture }
-import ./moments { Cue, MomentNumber, angle_at }
+import ./moments { Cue, MomentNumber, angle_at, moves_evenly }
 import ./scenes { Scene }
 
 pub table Routine | title: Str      | request: Str {
@@ -30,7 +30,21 @@ pub table Routine.hint(self) -> Str {
 
 pub fn opening() -> Act { Act(Scene.bow.opening()) }
 
+spec fn angles_of(posture: Posture) -> [Int] {
+  Posture { waist, chest, neck, near_arm, far_arm, near_leg, far_leg } = posture
+  [waist, chest, neck]
+    + [near_arm.0, near_arm.1, far_arm.0, far_arm.1]
+    + [near_leg.0, near_leg.1, far_leg.0, far_leg.1]
+}
+
 pub fn Routine.posture(self, moment: MomentNumber) -> Posture {
+  spec start = angles_of(@scene(:start).posture())
+  spec middle = angles_of(@scene(:middle).posture())
+  spec finish = angles_of(@scene(:finish).posture())
+  claim every index in 0..11 {
+    moves_evenly(angles_of(result)[index], start[index], middle[index], finish[index], moment)
+  }
+
   Posture {
     waist: @angle(moment, it => it.waist),
     chest: @angle(moment, it => it.chest),

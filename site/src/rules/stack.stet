@@ -87,8 +87,11 @@ pub fn Stack.posed_like(self, other: Stack) -> Stack {
   claim have_one_cast(result, self)
   claim every tier: Tier { result.pose(tier) == other.pose(tier) }
 
-  Stack { ..self, poses: other.poses }
+  @with_poses(other.poses)
 }
+
+// The poses are listed from the bottom up.
+pub fn Stack.with_poses(self, poses: [Pose; 3]) -> Stack { Stack { ..self, poses } }
 
 pub fn Stack.turn(edit self, tier: Tier, joint: Joint, degrees: Int) {
   claim @pose(tier).angle(joint) == max(joint.low, min(degrees, joint.high))
