@@ -59,21 +59,27 @@ neither needs them nor counts them in its rate. "Apply again" forgets them too.
 | The coat comes only from the poses | Two stacks with the same order, angles and sleeves get identical outfits. The code that dresses them can't reach an adult or a scene's posture, which the compiler checks. | That the page dresses the stack that it shows, and draws that outfit. That the cloth goes once round the children, and covers them. |
 | The remark is about the place that differs most | Every garment is in the silhouette, under its own name. An outline has just those dots of the garments' edges that aren't more than 2 mm inside another garment. The gap that's found is the widest from a dot that's outside the other figure to that figure's nearest dot, whether it's a lump or a hollow, and is rounded to the nearest centimeter. It's named for the adult's end of it, with a word that suits the garment there, so a sleeve is always the arm and never the hat. A remark names the place of the finding that it's given. | Spacing dots along an edge and telling whether a point is in a shape, against a model that measures the drawn shapes, and that an outline has no break. Which of the coat's seven parts a point is on, against a model of the adult's anatomy, at every dot of every scene. That the rest of the remark suits a lump or a hollow, and that the page shows it. |
 | An unbalanced stack tumbles | A stack is steady just when all three weights are over their supports, and a rider's support is the grip of the shoulders below. Given that and the widest gap, the verdict is a tumble just when it isn't steady, and otherwise has the stars listed above. | Where each weight is, and what the floor and the chair support, against a model of weights and pivots. That the stack falls 1.8 seconds after it's let go, and not while the picture, a slider or a row is being dragged. |
-| Stars aren't lost | Recording a try never lowers a scene's stars, or changes another scene's, and keeps the pose that earned them. Nothing saves through Stet's storage but the three functions that record a try, mute the sound and forget everything, and the last is only called after a yes in a dialog. | That recording a try saves that result and nothing else, and which dialog asks. |
+| Stars aren't lost | Recording a try never lowers a scene's stars, or changes another scene's, and keeps the pose that earned them. The same goes for a routine's performance, and neither kind touches the other's stars. Nothing saves through Stet's storage but the four functions that record a try, record a performance, mute the sound and forget everything, and the last is only called after a yes in a dialog. | That recording a try or a performance saves that result and nothing else, that an old save still opens, and which dialog asks. |
+| A routine moves evenly | At every moment, each angle of the children and the adult is the nearest degree to an even movement, with halves going to the greater number. Order and sleeves are the same throughout. Each moment is a stack like any other, so the first four rows hold of it. | Which three scenes each routine has, that only the three poses can be bent, and what Undo and "Use my best" do. |
+| A routine earns stars only if all 21 moments stand | Given each moment's balance and gap, the verdict is a tumble just when one is off balance, and is at the first such moment. Otherwise it's about the widest gap before rounding, the earliest on a tie, and has the stars listed above. Recording a performance keeps nothing unless all 21 stand. | That each moment's balance and gap are those of its own stack and figure. That the page then shows the judged moment with its remark, and that a stopped performance saves nothing. |
+| A rehearsed moment is the one that's performed | A performance takes the moments in order from 0, and leaves none out. How each fares depends only on the routine, its poses and the moment's number. | That the page draws the same coat, dotted line and remark for a moment either way, also at one frame a second, and that it takes about four seconds. |
 
 Some things are checked in other ways:
 
 - The proofs about bones rest on a table of 360 directions. The build checks that each is one unit
   long, and that they add up as angles do.
-- A saved pose is checked against the joints' limits as it's read.
-- The rules are proved of what they're given. Three tested claims in game.stet check that the page
-  gives them its own stack and scene, and that a verdict is always that of the pose on show. They
+- A saved pose is checked against the joints' limits as it's read, and a routine's three poses are
+  checked for having one order and one choice of sleeves.
+- The rules are proved of what they're given. Five tested claims in game.stet check that the page
+  gives them its own stack and figure, that a verdict is always that of the pose on show, that a still
+  scene stays still, and that a performed moment has the gap and balance that the page shows. They
   run after each event in tests and development builds, and aren't proved. Nor is the one in
   dragging.stet, that every drag has reached Undo once nothing is held.
 - A proof says nothing of a call that panics or never ends. The one about saying yes rests on
   Stet's experimental model of a page.
 
 A test also plays the whole interview with the pointer, and gets three stars in every scene.
+Another shows that each routine can earn three stars too.
 
 ## Choices that the brief left open
 
@@ -92,6 +98,22 @@ A test also plays the whole interview with the pointer, and gets three stars in 
 - A rider's two legs move together. When children change places, the poses stay with the places.
 - Nothing collides. Limbs pass through each other and the furniture, and only the floor, the shoulders
   and the chair bear weight. Only the bottom child's hips, knees and feet are kept above the floor.
+- Order and sleeves can be changed at any moment of a routine. If Undo changes several poses, it shows
+  the nearest of them.
+- After a fall in rehearsal, "Climb back up" takes back the move that caused it, as in a still scene.
+  A pose can also be left off balance, and then falls when it's next shown. If other changes have come
+  since, they're kept, and only that pose goes back to angles that stood, or else to its opening ones.
+- During a performance nobody can be bent, and the main button says "Stop". Moving the timeline or
+  opening the offer stops it too, but hiding the browser's tab doesn't. A slow device plays it late,
+  and judges every moment.
+- A moment's mark is the stars that it would earn alone, × for none, or ↓ for a tumble. A stopped
+  performance leaves its marks, and going to another scene clears them.
+- In a routine the counter glides between its places in the three scenes, and the props are those of the
+  nearest pose. "Next scene" goes to a routine with no stars, or else to a scene with none.
+- The hint lights no dot for a hollow, or between poses, where there's none to drag.
+- A tumble takes the focus from the timeline and all the children's controls, but not from other buttons.
+- On a short phone, the picture shrinks to leave room for the sliders. Below 576 pixels, as when the
+  phone is on its side, it scrolls with the page.
 
 The owner was asked about these five, and chose to leave them as they are:
 
@@ -109,10 +131,13 @@ The owner was asked about these five, and chose to leave them as they are:
 
 - site/src/rules/ has no vars or views. A `stack` of poses becomes a `skeleton`, which `disguise`
   dresses by rolling a ball around the children (`cloth`). `inspection` compares that with the `adult`.
-- site/src/ has the state: `game`, `dragging`, `seating`, `falling`, `savings` and `sound`.
+  An `act` has a routine's three stacks, and a `performance` inspects each of its `moments`.
+- site/src/ has the state: `game`, `dragging`, `seating`, `falling`, `performing`, `savings` and
+  `sound`.
 - site/src/views/ draws it, each file with its own style sheet.
 
 The page uses Stet's look, icons, tabs, dialog, shortcuts, extra/sortable and extra/undo. It leaves
 out tooltips, since a joint's name follows the nearest joint and not an element under the pointer,
 and toasts, since a verdict has to stay until it's answered. extra/sortable's `dragging` isn't used
-for limbs, because it makes a finger rest before it can drag.
+for limbs, because it makes a finger rest before it can drag. The timeline is the
+browser's own slider, since widgets/range_slider is for two thumbs.

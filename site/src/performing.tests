@@ -156,3 +156,8 @@ test "each moment is performed exactly as it's rehearsed, even at one frame a se
     expect seen(tab) == expected
   }
 }
+
+test "nothing that's clicked or typed at random breaks a routine" {
+  set_time_limit(120s)
+  open_greeting().run_random_steps(60)
+}
