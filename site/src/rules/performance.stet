@@ -71,7 +71,7 @@ pub fn Performance.outcome(self) -> Outcome {
   require @is_over()
 
   spec judged = Glimpse(@routine, @act, result.moment)
-  claim result.verdict == judge(judged.is_steady, judged.centimeters(), :moving)
+  claim result.verdict == judge(judged.is_steady, judged.finding?.centimeters() else 0, :moving)
 
   // A tumble is at the first moment that's off balance, and no other verdict is given if one is.
   claim every moment in 0..result.moment { Glimpse(@routine, @act, moment).is_steady }
