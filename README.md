@@ -49,6 +49,22 @@ exit) are open from the start.
 Each routine keeps its best stars and the poses that earned them. The offer shows those stars, but
 neither needs them nor counts them in its rate. "Apply again" forgets them too.
 
+### Mr. Farthing's remarks
+
+- **He begins a new remark at most once a second,** in still scenes, in rehearsal and in a performance,
+  with or without reduced motion. A remark is new if any word differs from the last one that he made.
+  Silence isn't a remark.
+- **A new one begins at once if that second has passed.** Otherwise it waits for the rest of it, and
+  further changes don't lengthen the wait. Nothing queues up: he then speaks of the picture as it is, so
+  he skips some moments of a performance.
+- **Three remarks never wait, and each starts the second again:** the one that goes with a verdict, the
+  first on opening a scene or a routine, and the first after the children get up. A tumble silences him
+  at once.
+
+So each remark is about the place that differs most when he begins it, and he has caught up once the
+picture has been still for a second. The picture, the ring, the centimeters, the gauge, his face and the
+timeline's marks keep up with every change.
+
 ## The rules that it keeps
 
 | Rule | Proved | Only tested |
@@ -88,6 +104,9 @@ Another shows that each routine can earn three stars too.
   way. A gap is rounded to whole centimeters before it's shown or judged.
 - The banker remarks all the time, and names the worst place even when he approves. After a tumble
   there's no silhouette, so he says nothing.
+- A remark that never waits starts the second again even if its words are the same. Loading the page and
+  "Apply again" open a scene. "Start over", "Try again" and choosing the scene that's already open don't.
+  The children get up by whatever ends a tumble, such as Undo or the timeline.
 - The near sleeve takes any child's near hand, and the far sleeve any child's far hand. Both are sewn
   on just below the top child's shoulders, and stretch from there.
 - A pointer that's held down anywhere on the children's controls keeps the stack up, and so does a row
