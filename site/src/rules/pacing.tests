@@ -1,0 +1,75 @@
+import ./adult { Place }
+
+fn about(place: Place) -> Remark { Remark { opening: "Mind your", place, closing: "." } }
+
+fn posing(place: Place?) -> Sight { Sight { visit: 0, ruling: none, remark: place.map(about) } }
+
+test "a new remark waits for exactly the rest of the second" {
+  start = Clock.monotonic()
+  var speaker = Speaker(posing(:hat), start)
+  speaker.look(posing(:hem), start + 999ms)
+  expect speaker.saying == about(:hat) and speaker.is_behind() and speaker.free_at() == start + 1s
+  speaker.look(posing(:arm), start + 1s)
+  expect speaker.saying == about(:arm) and not speaker.is_behind()
+}
+
+test "silence isn't a remark, so it neither waits nor makes the last one new" {
+  start = Clock.monotonic()
+  var speaker = Speaker(posing(:hat), start)
+  speaker.look(posing(none), start + 100ms)
+  expect speaker.saying is none
+  speaker.look(posing(:hem), start + 200ms)
+  expect speaker.saying is none and speaker.is_behind()
+  speaker.look(posing(:hat), start + 300ms)
+  expect speaker.saying == about(:hat) and speaker.free_at() == start + 1s
+}
+
+// With only three places, a remark often comes back while another is waiting.
+table Lump | place: Place {
+  high     | :hat
+  middle   | :stomach
+  low      | :hem
+}
+
+type Step = pause | bend(Lump) | open(Lump) | face(Lump) | try_again | tumble
+type Tenths = Int where 0 <= it <= 12
+
+test "he keeps the pace of a model that counts down tenths of a second" (steps: [(Step, Tenths)]) {
+  var now = Clock.monotonic(), sight = posing(:hat)
+  var speaker = Speaker(sight, now)
+  var said = sight.remark, left = 10
+  for (step, tenths) in steps {
+    was_fallen = sight.ruling is some(:tumbled)
+    var is_urgent = was_fallen
+    match step {
+      :pause => {}
+      :bend(lump) => sight = Sight { ..sight, ruling: none, remark: about(lump.place) }
+      :open(lump) => {
+        sight = Sight { visit: sight.visit + 1, ruling: none, remark: about(lump.place) }
+        is_urgent = true
+      }
+      :face(lump) => if sight.ruling is none {
+        sight = Sight { ..sight, ruling: :refused, remark: about(lump.place) }
+        is_urgent = true
+      }
+      :try_again => sight.ruling = none
+      :tumble => sight.ruling = :tumbled
+    }
+
+    is_fallen = sight.ruling is some(:tumbled)
+    speaker.look(sight, now)
+    for tenth in 0..=tenths {
+      if tenth > 0 {
+        now += 100ms
+        if left > 0 { left -= 1 }
+        if speaker.is_behind() and now == speaker.free_at() { speaker.look(sight, now) }
+      }
+
+      if not is_fallen and ((tenth == 0 and is_urgent) or (left == 0 and said != sight.remark)) {
+        (said, left) = (sight.remark, 10)
+      }
+
+      expect speaker.saying == if is_fallen { none } else { said }
+    }
+  }
+}
