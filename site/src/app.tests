@@ -79,6 +79,7 @@ test "where there's too little coat, the ruler is blue and ends on the adult" {
   tab.click("The handshake")
   tab.click(role(:tab, "Pip"))
   tab.type("Near shoulder", "0")
+  wait(1s)
   expect tab.texts(css(".speech")) == ["I am waiting for your hand, sir. Adults can usually reach."]
   expect tab.count(css(".ruler.hollow")) == 1
 

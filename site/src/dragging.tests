@@ -1,4 +1,4 @@
-import test_tabs { BrowserTab, css, open_tab, role }
+import test_tabs { BrowserTab, css, open_tab, role, wait }
 import ./driver {
   coat, is_waving, on_lean, otis_hand, point_at, point_at_lean, points_of, pull, speech, waving,
 }
@@ -13,6 +13,7 @@ test "tucking in one lump turns the banker to the next" {
   tab = open_tab("/")
   pull(tab, waving, tucked)
   expect is_at(otis_hand(tab), 4.0, 90.0, within: 1.0)
+  wait(1s)
   expect speech(tab) == "The bank does not lend to tails. Kindly explain your seat."
 }
 

@@ -19,6 +19,9 @@ pub var level = Level.still(savings.progress.unpassed() else Scene.queue)
 pub var act = starting_act(@level)
 pub var moment: MomentNumber = 0
 
+// How many times a level has been opened. Applying again may open the one that's already on show.
+pub var visits = 0
+
 // A verdict is on the pose on show, or on a whole performance. Any change goes back to posing.
 type Phase = posing | performing | judged(Verdict) | performed(Verdict)
 
@@ -261,6 +264,7 @@ pub fn begin_again() {
 
 fn enter(next: Level) {
   @level = next
+  @visits += 1
   @act = @drafts.get(next) else starting_act(next)
   @performance = none
   @history.clear()

@@ -1,5 +1,5 @@
 import json
-import test_tabs { css, open_blank_tab, open_tab }
+import test_tabs { css, open_blank_tab, open_tab, wait }
 import ./driver { is_waving, points_of, progress_key, pull, solve, speech, stamp, waving }
 import ./rules/outfit { Outfit }
 import ./rules/progress { Progress }
@@ -50,6 +50,7 @@ test "a double click doesn't skip the verdict" {
 test "each scene keeps its pose, and Undo doesn't reach into another" {
   tab = open_tab("/")
   pull(tab, waving, at(4.0, 90.0))
+  wait(1s)
   tucked = speech(tab)
   tab.click("The bow")
   expect tab.texts(css("h2")) == ["The bow"] and tab.is_visible("Scene 3 of 7")

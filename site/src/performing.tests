@@ -135,7 +135,7 @@ test "a stopped performance marks just what was played, and the next starts from
 }
 
 fn seen(tab: BrowserTab) -> List<Text?> {
-  [coat(tab), tab.attribute(css(".dotted"), "d"), tab.attribute(css(".rule"), "d"), speech(tab)]
+  [coat(tab), tab.attribute(css(".dotted"), "d"), tab.attribute(css(".rule"), "d")]
 }
 
 test "each moment is performed exactly as it's rehearsed, even at one frame a second" {
@@ -143,17 +143,26 @@ test "each moment is performed exactly as it's rehearsed, even at one frame a se
   tab = open_greeting()
   set_sliders(tab, [(:middle, :middle, :near_shoulder, 90), (:finish, :top, :lean, 41)])
   tab.set_frame_rate(1)
+
+  // Opening it again has him begin a remark at moment 0.
+  tab.click("The queue")
+  tab.click("The greeting")
   tab.click("Face the banker")
   wait(100ms)
-  var performed = List<List<Text?>>()
+  var performed = List<(List<Text?>, Text)>()
   for _ in 0..=20 {
-    performed.push(seen(tab))
+    performed.push((seen(tab), speech(tab)))
     wait(200ms)
   }
 
-  for moment, expected in performed {
+  // He makes a moment's own remark, unless he began another in the four moments before it.
+  var remark = "", began = -5
+  for moment, (picture, said) in performed {
     go_to(tab, moment)
-    expect seen(tab) == expected
+    expect seen(tab) == picture
+    wait(1s)
+    if speech(tab) != remark and moment - began >= 5 { (remark, began) = (speech(tab), moment) }
+    expect said == remark
   }
 }
 

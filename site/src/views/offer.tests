@@ -1,6 +1,6 @@
 import json
 import test_tabs { BrowserTab, css, open_tab, role, wait }
-import ../driver { earned, is_waving, open_saved, solve, stamp }
+import ../driver { earned, is_waving, open_saved, solve, speech, stamp }
 import ../rules/progress { Best, BestAct, Progress }
 import ../rules/routines
 
@@ -74,4 +74,16 @@ test "applying again asks first, and then forgets everything" {
   solve(tab, :queue)
   tab.click("Face the banker")
   expect tab.is_visible("Next scene") and not tab.is_visible(role(:button, "Offer"))
+}
+
+test "applying again opens the queue with its own remark, even if the queue was on show" {
+  tab = open_offer()
+  tab.click("Back to the bank")
+  wait(1s)
+  solve(tab, :queue)
+  expect speech(tab) != "I believe your stomach just waved at me, sir."
+  tab.click("Offer")
+  tab.click("Apply again")
+  tab.click("Tear it up")
+  expect speech(tab) == "I believe your stomach just waved at me, sir."
 }

@@ -1,6 +1,6 @@
 // What the banker says, and how he looks as he says it.
 import ../game
-import ../rules/remarks { remark_on }
+import ../speaking
 import ./banker { Head, Manner }
 
 pub live manner = if game.has_fallen {
@@ -13,7 +13,7 @@ pub live manner = if game.has_fallen {
   Manner.suspicious
 }
 
-// The banker watches the place that he's remarking on.
+// The banker watches the place that differs most, even while his remark on it waits.
 live watched_height = if game.has_fallen {
   0.0
 } else {
@@ -32,8 +32,7 @@ pub view Speech() {
       // With no coat left to study, he has no remark to make.
       if game.has_fallen {
         "…"
-      } else if game.finding is some(finding) {
-        remark = remark_on(finding, game.standard)
+      } else if speaking.remark is some(remark) {
         "{remark.opening} "
         <strong>{remark.place.name}</strong>
         {remark.closing}

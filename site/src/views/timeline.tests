@@ -50,6 +50,7 @@ test "each moment has its own gap and remark, by the limits for motion" {
   set_sliders(tab, one_star)
   go_to(tab, 14)
   expect tab.texts(css(".gap b")) == ["14 cm"] and tab.count(css(".banker-doubtful")) == 1
+  wait(1s)
   expect speech(tab).starts_with("A little full about your hand.")
   expect tab.texts(css(".gauge li")) == ["★☆☆ ≤ 15 cm", "★★☆ ≤ 12 cm", "★★★ ≤ 9 cm"]
   expect tab.count(css(".reached")) == 1

@@ -1,0 +1,29 @@
+// Keeps time for the banker's remarks, which may be up to a second behind the picture.
+import ./game
+import ./rules/pacing { Sight, Speaker }
+import ./rules/remarks { remark_on }
+
+live sight = Sight {
+  visit: game.visits,
+  ruling: game.ruling,
+  remark: game.finding.map(finding => remark_on(finding, game.standard)),
+}
+
+var speaker = Speaker(@sight, Clock.monotonic())
+
+pub live remark = @speaker.saying
+
+task keep_up {
+  restart on @sight
+
+  loop {
+    @speaker.look(@sight, Clock.monotonic())
+    if not @speaker.is_behind() { return }
+
+    await sleep(max(@speaker.free_at() - Clock.monotonic(), 0ms))
+
+    // A second is just five moments, so the next one may be due now too. It goes first, or he'd
+    // speak of a picture that's gone before his words are drawn.
+    if game.is_performing { await sleep(0ms) }
+  }
+}
