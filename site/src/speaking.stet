@@ -20,7 +20,7 @@ task keep_up {
     @speaker.look(@sight, Clock.monotonic())
     if not @speaker.is_behind() { return }
 
-    await sleep(max(@speaker.free_at() - Clock.monotonic(), 0ms))
+    await sleep(@speaker.time_to_wait(Clock.monotonic()))
 
     // A second is just five moments, so the next one may be due now too. It goes first, or he'd
     // speak of a picture that's gone before his words are drawn.

@@ -61,7 +61,7 @@ pub fn Speaker.look(edit self, sight: Sight, now: MonotonicTime) {
   claim @saying == old @saying or @saying == wanted
 
   remark = sight.prompts()
-  is_due = remark != @last and now >= @free_at()
+  is_due = remark != @last and @time_to_wait(now) == 0s
   if remark is not none and (is_due or sight.interrupts(@seen)) {
     @last = remark
     @began = now
@@ -71,14 +71,16 @@ pub fn Speaker.look(edit self, sight: Sight, now: MonotonicTime) {
   @seen = sight
 }
 
-// While he's behind, he has to look again at `free_at`.
+// While he's behind, he has to look again after `time_to_wait`.
 pub fn Speaker.is_behind(self) -> Bool {
   claim result == (@saying != called_for(@seen))
 
   @saying != @seen.prompts()
 }
 
-pub fn Speaker.free_at(self) -> MonotonicTime { @began + reading_time }
+pub fn Speaker.time_to_wait(self, now: MonotonicTime) -> Duration {
+  max(reading_time - (now - @began), 0s)
+}
 
 pub proof fn he_catches_up_within_a_second(
   speaker: Speaker,
@@ -89,8 +91,10 @@ pub proof fn he_catches_up_within_a_second(
   require speaker.began <= now
 
   first = after_look(speaker, sight, now)
-  claim first.free_at() - now <= 1s
-  claim if later >= first.free_at() { after_look(first, sight, later).saying == called_for(sight) }
+  claim first.time_to_wait(now) <= 1s
+  claim if later - now >= first.time_to_wait(now) {
+    after_look(first, sight, later).saying == called_for(sight)
+  }
 }
 
 spec fn after_look(speaker: Speaker, sight: Sight, now: MonotonicTime) -> Speaker {

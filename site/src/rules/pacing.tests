@@ -8,7 +8,8 @@ test "a new remark waits for exactly the rest of the second" {
   start = Clock.monotonic()
   var speaker = Speaker(posing(:hat), start)
   speaker.look(posing(:hem), start + 999ms)
-  expect speaker.saying == about(:hat) and speaker.is_behind() and speaker.free_at() == start + 1s
+  expect speaker.saying == about(:hat) and speaker.is_behind()
+  expect speaker.time_to_wait(start + 999ms) == 1ms
   speaker.look(posing(:arm), start + 1s)
   expect speaker.saying == about(:arm) and not speaker.is_behind()
 }
@@ -21,7 +22,7 @@ test "silence isn't a remark, so it neither waits nor makes the last one new" {
   speaker.look(posing(:hem), start + 200ms)
   expect speaker.saying is none and speaker.is_behind()
   speaker.look(posing(:hat), start + 300ms)
-  expect speaker.saying == about(:hat) and speaker.free_at() == start + 1s
+  expect speaker.saying == about(:hat) and speaker.time_to_wait(start + 300ms) == 700ms
 }
 
 // With only three places, a remark often comes back while another is waiting.
@@ -62,7 +63,7 @@ test "he keeps the pace of a model that counts down tenths of a second" (steps: 
       if tenth > 0 {
         now += 100ms
         if left > 0 { left -= 1 }
-        if speaker.is_behind() and now == speaker.free_at() { speaker.look(sight, now) }
+        if speaker.is_behind() and speaker.time_to_wait(now) == 0s { speaker.look(sight, now) }
       }
 
       if not is_fallen and ((tenth == 0 and is_urgent) or (left == 0 and said != sight.remark)) {
