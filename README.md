@@ -73,12 +73,13 @@ timeline's marks keep up with every change.
 | Joints keep their limits | No pose has a joint outside its limits. In the skeleton, each spine leans by the pose's angle, and each shoulder, elbow, hip and knee makes the pose's angle between its two bones, to within rounding. A tumbling child keeps the limits too. Judged by their points, no elbow or knee folds the wrong way. | That the limits are the numbers given below, and that a drag goes where it's pulled. |
 | Each sleeve holds exactly one hand | Exactly one of the six hands is assigned to each sleeve, and each child is in the stack once. Each sleeve is made from the coat's seam and its wearer's arm, and its glove is made at that arm's hand. | That the cloth really runs from the seam to the wrist, that the glove's shape is round that hand, and that the coat covers the other four hands. |
 | The coat comes only from the poses | Two stacks with the same order, angles and sleeves get identical outfits. The code that dresses them can't reach an adult or a scene's posture, which the compiler checks. | That the page dresses the stack that it shows, and draws that outfit. That the cloth goes once round the children, and covers them. |
-| The remark is about the place that differs most | Every garment is in the silhouette, under its own name. An outline has just those dots of the garments' edges that aren't more than 2 mm inside another garment. The gap that's found is the widest from a dot that's outside the other figure to that figure's nearest dot, whether it's a lump or a hollow, and is rounded to the nearest centimeter. It's named for the adult's end of it, with a word that suits the garment there, so a sleeve is always the arm and never the hat. A remark names the place of the finding that it's given. | Spacing dots along an edge and telling whether a point is in a shape, against a model that measures the drawn shapes, and that an outline has no break. Which of the coat's seven parts a point is on, against a model of the adult's anatomy, at every dot of every scene. That the rest of the remark suits a lump or a hollow, and that the page shows it. |
+| The remark is about the place that differs most | Every garment is in the silhouette, under its own name. An outline has just those dots of the garments' edges that aren't more than 2 mm inside another garment. The gap that's found is the widest from a dot that's outside the other figure to that figure's nearest dot, whether it's a lump or a hollow, and is rounded to the nearest centimeter. It's named for the adult's end of it, with a word that suits the garment there, so a sleeve is always the arm and never the hat. A remark names the place of the finding that it's given. | Spacing dots along an edge and telling whether a point is in a shape, against a model that measures the drawn shapes, and that an outline has no break. Which of the coat's seven parts a point is on, against a model of the adult's anatomy, at every dot of every scene. That the rest of the remark suits a lump or a hollow, and that the page shows it once its wait is over. |
+| He can be read | Given the time and the remark that the picture calls for, he begins one just when it's one of the three that never wait, or it's new and a second has passed since he last began one. It's always the picture's own remark, and nothing else moves the start of that second. A tumble silences him at once. If the picture stays as it is, his wait is at most a second, and when he looks again he says its remark. | That the page tells him of each change, verdict and opening, wakes him when the wait ends, and shows what he says. That the picture, the numbers and his face don't wait for him. |
 | An unbalanced stack tumbles | A stack is steady just when all three weights are over their supports, and a rider's support is the grip of the shoulders below. Given that and the widest gap, the verdict is a tumble just when it isn't steady, and otherwise has the stars listed above. | Where each weight is, and what the floor and the chair support, against a model of weights and pivots. That the stack falls 1.8 seconds after it's let go, and not while the picture, a slider or a row is being dragged. |
 | Stars aren't lost | Recording a try never lowers a scene's stars, or changes another scene's, and keeps the pose that earned them. The same goes for a routine's performance, and neither kind touches the other's stars. Nothing saves through Stet's storage but the four functions that record a try, record a performance, mute the sound and forget everything, and the last is only called after a yes in a dialog. | That recording a try or a performance saves that result and nothing else, that an old save still opens, and which dialog asks. |
 | A routine moves evenly | At every moment, each angle of the children and the adult is the nearest degree to an even movement, with halves going to the greater number. Order and sleeves are the same throughout. Each moment is a stack like any other, so the first four rows hold of it. | Which three scenes each routine has, that only the three poses can be bent, and what Undo and "Use my best" do. |
 | A routine earns stars only if all 21 moments stand | Given each moment's balance and gap, the verdict is a tumble just when one is off balance, and is at the first such moment. Otherwise it's about the widest gap before rounding, the earliest on a tie, and has the stars listed above. Recording a performance keeps nothing unless all 21 stand. | That each moment's balance and gap are those of its own stack and figure. That the page then shows the judged moment with its remark, and that a stopped performance saves nothing. |
-| A rehearsed moment is the one that's performed | A performance takes the moments in order from 0, and leaves none out. How each fares depends only on the routine, its poses and the moment's number. | That the page draws the same coat, dotted line and remark for a moment either way, also at one frame a second, and that it takes about four seconds. |
+| A rehearsed moment is the one that's performed | A performance takes the moments in order from 0, and leaves none out. How each fares depends only on the routine, its poses and the moment's number. | That the page draws the same coat, dotted line and ruler for a moment either way, also at one frame a second, and that each remark he begins is that moment's rehearsed one. That it takes about four seconds. |
 
 Some things are checked in other ways:
 
@@ -106,7 +107,8 @@ Another shows that each routine can earn three stars too.
   there's no silhouette, so he says nothing.
 - A remark that never waits starts the second again even if its words are the same. Loading the page and
   "Apply again" open a scene. "Start over", "Try again" and choosing the scene that's already open don't.
-  The children get up by whatever ends a tumble, such as Undo or the timeline.
+  The children get up by whatever ends a tumble, such as Undo or the timeline. If his wait ends just as a
+  performance's next moment is due, he speaks of that next moment.
 - The near sleeve takes any child's near hand, and the far sleeve any child's far hand. Both are sewn
   on just below the top child's shoulders, and stretch from there.
 - A pointer that's held down anywhere on the children's controls keeps the stack up, and so does a row
@@ -151,8 +153,9 @@ The owner was asked about these five, and chose to leave them as they are:
 - site/src/rules/ has no vars or views. A `stack` of poses becomes a `skeleton`, which `disguise`
   dresses by rolling a ball around the children (`cloth`). `inspection` compares that with the `adult`.
   An `act` has a routine's three stacks, and a `performance` inspects each of its `moments`.
-- site/src/ has the state: `game`, `dragging`, `seating`, `falling`, `performing`, `savings` and
-  `sound`.
+  `pacing` decides when the banker begins each of his `remarks`.
+- site/src/ has the state: `game`, `dragging`, `seating`, `falling`, `performing`, `speaking`,
+  `savings` and `sound`.
 - site/src/views/ draws it, each file with its own style sheet.
 
 The page uses Stet's look, icons, tabs, dialog, shortcuts, extra/sortable and extra/undo. It leaves
