@@ -67,36 +67,74 @@ timeline's marks keep up with every change.
 
 ## The rules that it keeps
 
-| Rule | Proved | Only tested |
-|-|-|-|
-| Limbs keep their lengths | In every pose, and while tumbling, each spine, neck and bone of an arm or leg has its own length, to within rounding, and each limb is attached at the shoulders or hips. In the stack, each rider's hips are just above the shoulders below. | That the bottom child rests on the floor, and that the drawing follows those points. |
-| Joints keep their limits | No pose has a joint outside its limits. In the skeleton, each spine leans by the pose's angle, and each shoulder, elbow, hip and knee makes the pose's angle between its two bones, to within rounding. A tumbling child keeps the limits too. Judged by their points, no elbow or knee folds the wrong way. | That the limits are the numbers given below, and that a drag goes where it's pulled. |
-| Each sleeve holds exactly one hand | Exactly one of the six hands is assigned to each sleeve, and each child is in the stack once. Each sleeve is made from the coat's seam and its wearer's arm, and its glove is made at that arm's hand. | That the cloth really runs from the seam to the wrist, that the glove's shape is round that hand, and that the coat covers the other four hands. |
-| The coat comes only from the poses | Two stacks with the same order, angles and sleeves get identical outfits. The code that dresses them can't reach an adult or a scene's posture, which the compiler checks. | That the page dresses the stack that it shows, and draws that outfit. That the cloth goes once round the children, and covers them. |
-| The remark is about the place that differs most | Every garment is in the silhouette, under its own name. An outline has just those dots of the garments' edges that aren't more than 2 mm inside another garment. The gap that's found is the widest from a dot that's outside the other figure to that figure's nearest dot, whether it's a lump or a hollow, and is rounded to the nearest centimeter. It's named for the adult's end of it, with a word that suits the garment there, so a sleeve is always the arm and never the hat. A remark names the place of the finding that it's given. | Spacing dots along an edge and telling whether a point is in a shape, against a model that measures the drawn shapes, and that an outline has no break. Which of the coat's seven parts a point is on, against a model of the adult's anatomy, at every dot of every scene. That the rest of the remark suits a lump or a hollow, and that the page shows it once its wait is over. |
-| He can be read | Given the time and the remark that the picture calls for, he begins one just when it's one of the three that never wait, or it's new and a second has passed since he last began one. It's always the picture's own remark, and nothing else moves the start of that second. A tumble silences him at once. If the picture stays as it is, his wait is at most a second, and when he looks again he says its remark. | That the page tells him of each change, verdict and opening, wakes him when the wait ends, and shows what he says. That the picture, the numbers and his face don't wait for him. |
-| An unbalanced stack tumbles | A stack is steady just when all three weights are over their supports, and a rider's support is the grip of the shoulders below. Given that and the widest gap, the verdict is a tumble just when it isn't steady, and otherwise has the stars listed above. | Where each weight is, and what the floor and the chair support, against a model of weights and pivots. That the stack falls 1.8 seconds after it's let go, and not while the picture, a slider or a row is being dragged. |
-| Stars aren't lost | Recording a try never lowers a scene's stars, or changes another scene's, and keeps the pose that earned them. The same goes for a routine's performance, and neither kind touches the other's stars. Nothing saves through Stet's storage but the four functions that record a try, record a performance, mute the sound and forget everything, and the last is only called after a yes in a dialog. | That recording a try or a performance saves that result and nothing else, that an old save still opens, and which dialog asks. |
-| A routine moves evenly | At every moment, each angle of the children and the adult is the nearest degree to an even movement, with halves going to the greater number. Order and sleeves are the same throughout. Each moment is a stack like any other, so the first four rows hold of it. | Which three scenes each routine has, that only the three poses can be bent, and what Undo and "Use my best" do. |
-| A routine earns stars only if all 21 moments stand | Given each moment's balance and gap, the verdict is a tumble just when one is off balance, and is at the first such moment. Otherwise it's about the widest gap before rounding, the earliest on a tie, and has the stars listed above. Recording a performance keeps nothing unless all 21 stand. | That each moment's balance and gap are those of its own stack and figure. That the page then shows the judged moment with its remark, and that a stopped performance saves nothing. |
-| A rehearsed moment is the one that's performed | A performance takes the moments in order from 0, and leaves none out. How each fares depends only on the routine, its poses and the moment's number. | That the page draws the same coat, dotted line and ruler for a moment either way, also at one frame a second, and that each remark he begins is that moment's rehearsed one. That it takes about four seconds. |
+The proofs are about the game's calculations. **For every rule below, it's only tested that the page uses
+the right pose, adult and star limits, and draws and says the answer.** Other gaps are listed with their rule.
 
-Some things are checked in other ways:
+- **Limbs keep their lengths.**
+  - Proved: every bone has its own length, in the stack and in a tumble. Limbs stay attached, and each
+    rider sits just above the shoulders below.
+  - Only tested: that the bottom child rests on the floor.
+- **Joints keep their limits.**
+  - Proved: no joint goes past its limits, even in a tumble. The bones meet at the angles that were set,
+    and no elbow or knee folds the wrong way.
+  - Only tested: that the limits are the numbers given below, and that a drag goes where it's pulled.
+- **Each sleeve holds exactly one hand.**
+  - Proved: each child is in the stack once, and each sleeve belongs to just one of the six hands. The
+    sleeve and its glove are made from that arm.
+  - Only tested: that the cloth runs from the coat to the wrist, the glove covers that hand, and the coat
+    covers the other four.
+- **The coat comes only from the poses.**
+  - Proved: the same order, angles and sleeves always make the same coat, whichever adult is asked for.
+  - Only tested: that the cloth goes once round the children, and covers them.
+- **The remark is about the place that differs most.** The banker compares two outlines made of dots.
+  - Proved: every garment counts. He finds the widest gap between the dots, whether it's a lump or a
+    hollow, and rounds it to the nearest centimeter. His remark names the adult's end of that gap, with a
+    word that suits the garment there, so a sleeve is always the arm and never the hat.
+  - Only tested: that the adult's shape follows his angles. That the dots trace each outline without a
+    break, and which are hidden or inside the other figure. Which part of the coat he names, such as the
+    chest or the stomach, and that his other words suit a lump or a hollow.
+- **Each remark stays up for a second.**
+  - Proved: he begins a new one only once a second has passed since he began the last, apart from the three
+    that never wait. Changes don't restart that second. Whenever he looks after it's up, he speaks of the
+    picture as it is then. A tumble silences him at once.
+  - Only tested: that he looks at each change, and again as soon as the second is up. That the picture, the
+    numbers and his face don't wait for him.
+- **An unbalanced stack tumbles.**
+  - Proved: a stack is steady just when each child's load is over its support, which for a rider is the
+    shoulders below. The verdict is a tumble if it isn't steady, and otherwise has the stars that its gap earns.
+  - Only tested: where the weights are, and what the floor and the chair support. That the stack falls
+    1.8 seconds after it's let go, and never during a drag.
+- **A later try never costs you stars.**
+  - Proved: recording a try or a performance keeps the better result with its poses, and changes no other
+    scene or routine. The code that forgets everything runs only after a yes in a dialog.
+  - Only tested: that a still scene records the stars that its pose earned. That the browser saves just
+    what was recorded, that an old save still opens, and that the dialog is the one for "Apply again".
+  - Stars can still be lost in storage. If the browser can't save, the page warns, and new stars last until
+    a reload. If a save is damaged, as by one pose past its limits, the page opens with no stars and no
+    warning. The version from before routines drops their stars when it saves.
+- **A routine moves evenly.**
+  - Proved: at every moment, each angle of the children and the adult is the nearest degree to an even
+    movement. Order and sleeves never change, and the first four rules above hold throughout.
+  - Only tested: which three scenes each routine has, that only the three poses can be bent, and what
+    Undo and "Use my best" do.
+- **A routine earns stars only if all 21 moments stand.**
+  - Proved: the moments are played in order, and none is skipped. The first that's off balance is a tumble,
+    and nothing is recorded. If all stand, the stars go by the widest gap before rounding, the earliest on a tie.
+  - Only tested: that each moment's balance and gap come from its own pose and adult, and that a stopped
+    performance saves nothing.
+- **A rehearsed moment is the one that's performed.**
+  - Proved: how a performed moment fares depends only on the routine, its three poses and the moment's
+    number, so a slow device can't change it.
+  - Only tested: that rehearsal gives the same picture, gap and remark, and that a performance takes about
+    four seconds.
 
-- The proofs about bones rest on a table of 360 directions. The build checks that each is one unit
-  long, and that they add up as angles do.
-- A saved pose is checked against the joints' limits as it's read, and a routine's three poses are
-  checked for having one order and one choice of sleeves.
-- The rules are proved of what they're given. Five tested claims in game.stet check that the page
-  gives them its own stack and figure, that a verdict is always that of the pose on show, that a still
-  scene stays still, and that a performed moment has the gap and balance that the page shows. They
-  run after each event in tests and development builds, and aren't proved. Nor is the one in
-  dragging.stet, that every drag has reached Undo once nothing is held.
-- A proof says nothing of a call that panics or never ends. The one about saying yes rests on
-  Stet's experimental model of a page.
+Lengths and angles are proved to within rounding, from a table of 360 directions that the build checks. A
+proof says nothing of code that crashes or never ends. The one about saying yes relies on Stet's
+experimental model of a page.
 
-A test also plays the whole interview with the pointer, and gets three stars in every scene.
-Another shows that each routine can earn three stars too.
+The `tested claim`s in game.stet and dragging.stet aren't proved. In tests and development builds, they check
+after each event that the gap and the verdict belong to the pose on show, and that Undo knows of every
+finished drag. Other tests show that every scene and routine can earn three stars.
 
 ## Choices that the brief left open
 
