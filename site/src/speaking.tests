@@ -6,6 +6,8 @@ with test_tabs
 
 const wave = "I believe your stomach just waved at me, sir."
 const lunches = "A little full about your stomach. Still, we’ve all had large lunches."
+const full_seat = "A little full about your seat. Still, we’ve all had large lunches."
+const leaving = "Forgive me, but your shoulders seem to be trying to leave."
 const waiting = "I am waiting for your hand, sir. Adults can usually reach."
 
 fn gap(tab: BrowserTab) -> Text { tab.texts(css(".gap b")).join("") }
@@ -89,6 +91,62 @@ test "further changes don't lengthen the wait" {
   expect_wait(tab, 100ms, wave)
 }
 
+test "when another place becomes the worst, he's silent for the rest of the second" {
+  tab = begin_lunches()
+  wait(300ms)
+  set_shoulder(tab, -40)
+  expect gap(tab) == "12 cm" and speech(tab) == "…"
+  expect_wait(tab, 700ms, full_seat)
+}
+
+test "a verdict ends his silence at once" {
+  tab = begin_lunches()
+  wait(300ms)
+  set_shoulder(tab, -40)
+  wait(200ms)
+  expect speech(tab) == "…"
+  tab.click("Face the banker")
+  expect speech(tab) == full_seat
+}
+
+test "he stays silent though the first place comes back, and the same words then get a new second" {
+  tab = begin_lunches()
+  wait(300ms)
+  set_shoulder(tab, -40)
+  wait(300ms)
+  set_shoulder(tab, 25)
+  expect speech(tab) == "…"
+  expect_wait(tab, 400ms, lunches)
+  wait(190ms)
+  set_shoulder(tab, 50)
+  expect_wait(tab, 800ms, wave)
+}
+
+test "all through the getaway, he names the place that the ring is on, or says nothing" {
+  set_time_limit(120s)
+  tab = open_tab("/")
+  tab.click("The getaway")
+  wait(2s)
+  tab.click("Face the banker")
+  wait(100ms)
+  for moment in 0..=20 {
+    expect on_show(tab) == moment
+    named = tab.texts(css(".speech strong")).first() else speech(tab)
+    expect named == match moment {
+      0..=3 => "shoulders"
+      4 => "hat"
+      9 | 10 => "knees"
+      14..=17 | 19 | 20 => "feet"
+      else => "…"
+    }
+
+    wait(200ms)
+  }
+
+  expect stamp(tab) == ["Irregular"] and on_show(tab) == 0 and gap(tab) == "55 cm"
+  expect speech(tab) == leaving
+}
+
 test "a verdict's remark doesn't wait, and starts the second again" {
   tab = begin_lunches()
   wait(300ms)
@@ -167,7 +225,6 @@ test "the getaway gets three new remarks while it plays, each on the moment that
     wait(200ms)
   }
 
-  leaving = "Forgive me, but your shoulders seem to be trying to leave."
   expect heard == [
     (some(0), leaving),
     (some(6), "There is a good deal going on around your hat, sir."),
