@@ -13,6 +13,9 @@ var speaker = Speaker(@sight, Clock.monotonic())
 
 pub live remark = @speaker.saying
 
+// He's proved to name the worst place in what he's seen. This checks that it's the picture on show.
+tested claim if @remark is some(said) { game.finding?.place == said.place }
+
 task keep_up {
   restart on @sight
 

@@ -10,6 +10,8 @@ pub data Sight { visit: Int, ruling: Verdict?, remark: Remark? }
 // `last` is the last remark that he made, at `began`, and it outlasts a silence.
 pub type Speaker { pub readonly saying: Remark?, seen: Sight, last: Remark?, began: MonotonicTime }
   claim @saying is none or @saying == @last
+  // He never names any place but the one that differs most in what he has before him.
+  claim if @saying is some(said) { @seen.remark?.place == said.place }
 
 pub fn Speaker.new(sight: Sight, now: MonotonicTime) -> Speaker {
   claim result.saying == called_for(sight) and result.began == now and result.seen == sight
