@@ -57,13 +57,16 @@ neither needs them nor counts them in its rate. "Apply again" forgets them too.
 - **A new one begins at once if that second has passed.** Otherwise it waits for the rest of it, and
   further changes don't lengthen the wait. Nothing queues up: he then speaks of the picture as it is, so
   he skips some moments of a performance.
+- **If another place becomes the worst before his second is up, he falls silent at once,** and his bubble
+  shows "…". He stays silent for the rest of it, even if the first place comes back. Whatever he then says
+  is new, and starts a new second. A remark stays up while its own place is still the worst.
 - **Three remarks never wait, and each starts the second again:** the one that goes with a verdict, the
   first on opening a scene or a routine, and the first after the children get up. A tumble silences him
   at once.
 
-So each remark is about the place that differs most when he begins it, and he has caught up once the
-picture has been still for a second. The picture, the ring, the centimeters, the gauge, his face and the
-timeline's marks keep up with every change.
+So whenever his bubble names a place, it's the one that differs most in the picture on show, and he has
+caught up once the picture has been still for a second. The picture, the ring, the centimeters, the gauge,
+his face and the timeline's marks keep up with every change.
 
 ## The rules that it keeps
 
@@ -89,16 +92,19 @@ the right pose, adult and star limits, and draws and says the answer.** Other ga
 - **The remark is about the place that differs most.** The banker compares two outlines made of dots.
   - Proved: every garment counts. He finds the widest gap between the dots, whether it's a lump or a
     hollow, and rounds it to the nearest centimeter. His remark names the adult's end of that gap, with a
-    word that suits the garment there, so a sleeve is always the arm and never the hat.
-  - Only tested: that the adult's shape follows his angles. That the dots trace each outline without a
-    break, and which are hidden or inside the other figure. Which part of the coat he names, such as the
-    chest or the stomach, and that his other words suit a lump or a hollow.
-- **Each remark stays up for a second.**
+    word that suits the garment there, so a sleeve is always the arm and never the hat. Whatever he's
+    saying, however long ago he began it, names the worst place in the last picture that he looked at.
+  - Only tested: that he looks at each change, so that this is the picture on show. That the adult's
+    shape follows his angles. That the dots trace each outline without a break, and which are hidden or
+    inside the other figure. Which part of the coat he names, such as the chest or the stomach, and that
+    his other words suit a lump or a hollow.
+- **Each remark stays up for a second, unless another place becomes the worst.**
   - Proved: he begins a new one only once a second has passed since he began the last, apart from the three
-    that never wait. Changes don't restart that second. Whenever he looks after it's up, he speaks of the
-    picture as it is then. A tumble silences him at once.
-  - Only tested: that he looks at each change, and again as soon as the second is up. That the picture, the
-    numbers and his face don't wait for him.
+    that never wait. Changes don't restart that second. The remark stays up while its place is the worst,
+    and otherwise he's silent for the rest of it. Whenever he looks after it's up, he speaks of the picture
+    as it is then. A tumble silences him at once.
+  - Only tested: that he looks again as soon as the second is up. That the picture, the numbers and his
+    face don't wait for him.
 - **An unbalanced stack tumbles.**
   - Proved: a stack is steady just when each child's load is over its support, which for a rider is the
     shoulders below. The verdict is a tumble if it isn't steady, and otherwise has the stars that its gap earns.
@@ -132,9 +138,10 @@ Lengths and angles are proved to within rounding, from a table of 360 directions
 proof says nothing of code that crashes or never ends. The one about saying yes relies on Stet's
 experimental model of a page.
 
-The `tested claim`s in game.stet and dragging.stet aren't proved. In tests and development builds, they check
-after each event that the gap and the verdict belong to the pose on show, and that Undo knows of every
-finished drag. Other tests show that every scene and routine can earn three stars.
+The `tested claim`s in game.stet, speaking.stet and dragging.stet aren't proved. In tests and development
+builds, they check after each event that the gap, the verdict and the place that he names belong to the pose
+on show, and that Undo knows of every finished drag. Other tests show that every scene and routine can earn
+three stars.
 
 ## Choices that the brief left open
 

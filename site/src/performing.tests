@@ -155,13 +155,19 @@ test "each moment is performed exactly as it's rehearsed, even at one frame a se
     wait(200ms)
   }
 
-  // He makes a moment's own remark, unless he began another in the four moments before it.
-  var remark = "", began = -5
+  // He makes a moment's own remark, unless he began another in the four moments before it. That one
+  // stays up for as long as its place is the worst.
+  var remark = "", place = List<Text>(), began = -5
   for moment, (picture, said) in performed {
     go_to(tab, moment)
     expect seen(tab) == picture
     wait(1s)
-    if speech(tab) != remark and moment - began >= 5 { (remark, began) = (speech(tab), moment) }
+    worst = tab.texts(css(".speech strong"))
+    if worst != place { remark = "…" }
+    if speech(tab) != remark and moment - began >= 5 {
+      (remark, place, began) = (speech(tab), worst, moment)
+    }
+
     expect said == remark
   }
 }

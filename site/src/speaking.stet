@@ -1,4 +1,4 @@
-// Keeps time for the banker's remarks, which may be up to a second behind the picture.
+// Keeps time for the banker's remarks, whose words may be up to a second behind the picture.
 import ./game
 import ./rules/pacing { Sight, Speaker }
 import ./rules/remarks { remark_on }

@@ -210,10 +210,11 @@ test "under reduced motion, a performance's verdict has its remark at once, and 
   expect stamp(tab) == ["Irregular"] and on_show(tab) == 20 and gap(tab) == "60 cm"
   expect speech(tab) == waiting
   go_to(tab, 0)
+  expect speech(tab) == "…"
   expect_wait(tab, 1s, opening)
 }
 
-test "the getaway gets three new remarks while it plays, each on the moment that's showing" {
+test "the getaway gets four new remarks while it plays, each on the moment that's showing" {
   set_time_limit(120s)
   tab = open_tab("/")
   tab.click("The getaway")
@@ -225,11 +226,17 @@ test "the getaway gets three new remarks while it plays, each on the moment that
     wait(200ms)
   }
 
+  late_feet = "I can’t help noticing that your feet have not arrived."
   expect heard == [
     (some(0), leaving),
-    (some(6), "There is a good deal going on around your hat, sir."),
-    (some(11), "Impeccable. If pressed, I might mention your stomach, but I shan’t be pressed."),
-    (some(16), "I can’t help noticing that your feet have not arrived."),
+    (some(4), "…"),
+    (some(5), leaving),
+    (some(6), "…"),
+    (some(10), "Impeccable. If pressed, I might mention your knees, but I shan’t be pressed."),
+    (some(11), "…"),
+    (some(15), late_feet),
+    (some(18), "…"),
+    (some(20), late_feet),
     (some(0), leaving),
   ]
 }

@@ -1,4 +1,5 @@
-// When the banker speaks. He leaves each remark up for a second, so that it can be read.
+// When the banker speaks. He leaves each remark up for a second, so that it can be read, unless
+// another place becomes the worst. Then he's silent for the rest of that second.
 import ./remarks { Remark }
 import ./verdict { Verdict }
 
@@ -7,7 +8,8 @@ const reading_time = 1s
 // What he has before him, and what he'd say of it. `visit` changes whenever a level is opened.
 pub data Sight { visit: Int, ruling: Verdict?, remark: Remark? }
 
-// `last` is the last remark that he made, at `began`, and it outlasts a silence.
+// `last` is the last remark that he made, at `began`. He drops it when another place becomes the
+// worst, so whatever he says next is new.
 pub type Speaker { pub readonly saying: Remark?, seen: Sight, last: Remark?, began: MonotonicTime }
   claim @saying is none or @saying == @last
   // He never names any place but the one that differs most in what he has before him.
@@ -50,19 +52,26 @@ pub fn Speaker.look(edit self, sight: Sight, now: MonotonicTime) {
   spec is_urgent = never_waits(old @seen, sight)
   spec is_rested = now - old @began >= 1s
   spec begins = wanted is not none and (is_urgent or (is_rested and wanted != old @last))
+  spec is_elsewhere = wanted is not none and wanted?.place != (old @last)?.place
   claim @seen == sight
   claim if begins { @saying == wanted and @began == now }
-  claim if not begins { @last == old @last and @began == old @began }
-  claim if wanted is none or wanted == old @last { @saying == wanted }
-
-  // No remark is snatched away from a reader, and none is out of date when it appears.
-  claim if not is_rested and not is_urgent and wanted is not none {
-    old @saying is none or @saying == old @saying
+  claim if not begins { @began == old @began }
+  claim if not begins {
+    if is_elsewhere { @last is none } else { @last == old @last }
   }
 
-  claim @saying == old @saying or @saying == wanted
+  claim if wanted is none or wanted == old @last { @saying == wanted }
+
+  // No remark is snatched away while its place is the worst, and none appears out of date.
+  claim if not is_rested and not is_urgent and old @saying is some(said) {
+    if wanted?.place == said.place { @saying == said } else { @saying is none }
+  }
+
+  claim @saying is none or @saying == old @saying or @saying == wanted
 
   remark = sight.prompts()
+  if remark is not none and remark?.place != @last?.place { (@saying, @last) = (none, none) }
+
   is_due = remark != @last and @time_to_wait(now) == 0s
   if remark is not none and (is_due or sight.interrupts(@seen)) {
     @last = remark
@@ -97,6 +106,28 @@ pub proof fn he_catches_up_within_a_second(
   claim if later - now >= first.time_to_wait(now) {
     after_look(first, sight, later).saying == called_for(sight)
   }
+}
+
+// Whatever he sees in the rest of the second, even the first place again, he says nothing of it.
+pub proof fn he_sits_out_the_second(
+  speaker: Speaker,
+  elsewhere: Sight,
+  first: MonotonicTime,
+  meanwhile: Sight,
+  second: MonotonicTime,
+  sight: Sight,
+  third: MonotonicTime,
+) {
+  require speaker.saying is not none and called_for(elsewhere) is not none
+  require speaker.saying?.place != elsewhere.remark?.place
+  require first - speaker.began < 1s and not never_waits(speaker.seen, elsewhere)
+  require second - speaker.began < 1s and not never_waits(elsewhere, meanwhile)
+  require third - speaker.began >= 1s and called_for(sight) is not none
+
+  waiting = after_look(after_look(speaker, elsewhere, first), meanwhile, second)
+  claim waiting.saying is none
+  claim after_look(waiting, sight, third).saying == sight.remark
+  claim after_look(waiting, sight, third).began == third
 }
 
 spec fn after_look(speaker: Speaker, sight: Sight, now: MonotonicTime) -> Speaker {

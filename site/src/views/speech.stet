@@ -29,13 +29,12 @@ pub view Speech() {
       <g transform="scale(1 -1)"><Head manner={@manner} gaze={@gaze}/></g>
     </svg>
     <span>
-      // With no coat left to study, he has no remark to make.
-      if game.has_fallen {
-        "…"
-      } else if speaking.remark is some(remark) {
+      if speaking.remark is some(remark) {
         "{remark.opening} "
         <strong>{remark.place.name}</strong>
         {remark.closing}
+      } else {
+        "…"
       }
     </span>
   </p>
