@@ -99,6 +99,7 @@ pub fn set_sliders(tab: BrowserTab, settings: [Setting]) {
 }
 
 pub fn coat(tab: BrowserTab) -> Text? { tab.attribute(css(".cloth-coat"), "d") }
+pub fn gap(tab: BrowserTab) -> Text { tab.texts(css(".gap b")).join("") }
 pub fn gauge(tab: BrowserTab) -> List<Text> { tab.texts(css(".plumb text")) }
 pub fn has_fallen(tab: BrowserTab) -> Bool { tab.count(css(".faller")) == 3 }
 

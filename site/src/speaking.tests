@@ -1,5 +1,5 @@
 import test_tabs { BrowserTab, css, open_tab, role, wait }
-import ./driver { go_to, has_fallen, on_show, open_greeting, set_sliders, speech, stamp }
+import ./driver { gap, go_to, has_fallen, on_show, open_greeting, set_sliders, speech, stamp }
 import ./rules/rehearsals { sitting }
 
 with test_tabs
@@ -10,7 +10,6 @@ const full_seat = "A little full about your seat. Still, we’ve all had large l
 const leaving = "Forgive me, but your shoulders seem to be trying to leave."
 const waiting = "I am waiting for your hand, sir. Adults can usually reach."
 
-fn gap(tab: BrowserTab) -> Text { tab.texts(css(".gap b")).join("") }
 fn set_shoulder(tab: BrowserTab, degrees: Int) { tab.type("Near shoulder", "{degrees}") }
 
 // He has just begun the lunches, and Otis's sliders are showing.

@@ -1,0 +1,91 @@
+// What Climb back up and leaving take back in a routine, and what they keep.
+import test_tabs { BrowserTab, css, role, wait }
+import ./driver { gap, gauge, go_to, has_fallen, on_show, open_greeting, set_sliders }
+import ./rules/moments { Cue }
+
+with test_tabs
+
+fn set_bow(tab: BrowserTab, cue: Cue) {
+  set_sliders(tab, [
+    (cue, :top, :lean, 67), (cue, :bottom, :lean, 5), (cue, :bottom, :near_hip, 14),
+    (cue, :bottom, :far_hip, 14), (cue, :middle, :lean, 36),
+  ])
+}
+
+fn climb_back(tab: BrowserTab) {
+  wait(2s)
+  expect has_fallen(tab)
+  tab.click("Climb back up")
+}
+
+fn leave_and_return(tab: BrowserTab) {
+  tab.click("The queue")
+  tab.click("The greeting")
+}
+
+// Putting Otis on top topples two poses. This steadies the one at moment 10, and shows the other.
+fn rescue_one_of_two() -> BrowserTab {
+  tab = open_greeting()
+  set_bow(tab, :finish)
+  set_bow(tab, :middle)
+  expect gap(tab) == "49 cm"
+  tab.click(role(:tab, "The stack"))
+  tab.press_in("Move Otis", "space")
+  for key in ["up", "space"] { tab.press(key) }
+  expect gauge(tab) == ["Off balance!"]
+  tab.click("Otis in the near sleeve")
+  tab.click(role(:tab, "Otis"))
+  tab.type("Lean", "0")
+  tab.click(role(:tab, "The stack"))
+  expect_rescue_kept(tab)
+  go_to(tab, 20)
+  tab
+}
+
+fn expect_rescue_kept(tab: BrowserTab) {
+  go_to(tab, 10)
+  expect gap(tab) == "15 cm" and gauge(tab) != ["Off balance!"]
+  expect tab.texts(css(".who b")) == ["Otis", "Pip", "Maud"]
+  expect tab.is_checked("Otis in the near sleeve")
+}
+
+test "climbing back up keeps the rescue of another pose, and Undo takes back the climb" {
+  set_time_limit(120s)
+  tab = rescue_one_of_two()
+  for _ in 0..2 {
+    climb_back(tab)
+    expect on_show(tab) == 20 and not has_fallen(tab) and gauge(tab) != ["Off balance!"]
+    expect_rescue_kept(tab)
+    tab.click("Undo")
+    expect on_show(tab) == 20 and gauge(tab) == ["Off balance!"] and gap(tab) == "10 cm"
+  }
+}
+
+test "leaving in place of the fall keeps the rescue too" {
+  set_time_limit(120s)
+  tab = rescue_one_of_two()
+  leave_and_return(tab)
+  expect_rescue_kept(tab)
+}
+
+test "a sleeve that's changed while off balance outlasts the fall" {
+  tab = open_greeting()
+  set_sliders(tab, [(:middle, :bottom, :lean, 3), (:middle, :bottom, :lean, -45)])
+  tab.click(role(:tab, "The stack"))
+  tab.click("Otis in the near sleeve")
+  climb_back(tab)
+  expect tab.is_checked("Otis in the near sleeve")
+  tab.click(role(:tab, "Maud"))
+  expect tab.value("Lean") == "3"
+  tab.click("Undo")
+  expect tab.value("Lean") == "-45"
+}
+
+test "Undo brings back a joint that was bent while off balance, on the pose that fell" {
+  tab = open_greeting()
+  set_sliders(tab, [(:middle, :bottom, :lean, -45), (:middle, :bottom, :near_elbow, 60)])
+  climb_back(tab)
+  expect tab.value("Lean") == "0" and tab.value("Near elbow") == "30"
+  tab.press("ctrl+z")
+  expect tab.value("Lean") == "-45" and tab.value("Near elbow") == "60"
+}
