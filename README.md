@@ -198,7 +198,7 @@ The owner was asked about these five, and chose to leave them as they are:
 - site/src/rules/ has no vars or views. A `stack` of poses becomes a `skeleton`, which `disguise`
   dresses by rolling a ball around the children (`cloth`). `inspection` compares that with the `adult`.
   An `act` has a routine's three stacks, and a `performance` inspects each of its `moments`.
-  `pacing` decides when the banker begins each of his `remarks`.
+  A `draft` is an act with its Undo. `pacing` decides when the banker begins each of his `remarks`.
 - site/src/ has the state: `game`, `dragging`, `seating`, `falling`, `performing`, `speaking`,
   `savings` and `sound`.
 - site/src/views/ draws it, each file with its own style sheet.

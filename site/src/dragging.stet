@@ -37,7 +37,7 @@ pub live is_holding = @grip is not none or not @on_controls.is_empty()
 pub live lit: Handle? = if @grip is some(held) { held.handle } else { @hovered }
 
 // Once everything has been let go, each change is one that Undo knows of.
-tested claim @is_holding or game.before_gesture is none
+tested claim @is_holding or game.previewed is none
 
 pub fn press(event: PointerEvent, point: Vector) {
   if event.button != 0 or @grip is not none or game.has_fallen or game.is_performing { return }

@@ -1,8 +1,8 @@
 // The scene or routine that's being played, and the stack as the player has it.
-import extra/undo
 import ./rules/act { Act }
 import ./rules/balance { Balance }
 import ./rules/disguise
+import ./rules/draft { Draft }
 import ./rules/inspection { Figure }
 import ./rules/levels { Level }
 import ./rules/moments { Cue, MomentNumber, cue_at, nearest_cue }
@@ -15,9 +15,14 @@ import ./rules/stack { Stack }
 import ./rules/verdict { Verdict, judge }
 import ./savings
 
-pub var level = Level.still(savings.progress.unpassed() else Scene.queue)
-pub var act = starting_act(@level)
+var draft = first_draft()
 pub var moment: MomentNumber = 0
+
+// The act as a drag has it so far. The draft only gets it at the end, as one step to undo.
+pub var previewed: Act? = none
+
+pub live level = @draft.level
+pub live act = @previewed else @draft.act
 
 // How many times a level has been opened. Applying again may open the one that's already on show.
 pub var visits = 0
@@ -34,15 +39,7 @@ pub var performance: Performance? = none
 pub var shows_hint = is_newcomer(@level)
 
 // The poses that each level was left in.
-var drafts = Map<Level, Act>()
-
-// A change that topples a pose is one step with those that follow it there, until it stands again.
-// So in a still scene, Undo always goes back to safety.
-var history = undo.History<Act>.new()
-var last_changed_at: Cue? = none
-
-// The act as it was when a drag began, which makes the whole drag one step to undo.
-pub var before_gesture: Act? = none
+var left_in = Map<Level, Act>()
 
 pub live is_posing = @phase is :posing
 pub live is_performing = @phase is :performing
@@ -63,7 +60,7 @@ pub live cue: Cue? = if @is_performing { none } else { cue_at(@moment) }
 
 // The pose that a change starts from and replaces. Between poses, only order and sleeves can
 // change.
-pub live pose = (@before_gesture else @act).stack(nearest_cue(@moment))
+pub live pose = @draft.act.stack(nearest_cue(@moment))
 
 pub live skeleton = Skeleton(@stack)
 pub live outfit = disguise.dress(@stack)
@@ -75,7 +72,7 @@ pub live balance = Balance(@skeleton, @level.chair())
 pub live standard = @level.standard()
 pub live prospect = judge(@balance.is_steady(), @gap, @standard)
 pub live has_fallen = @ruling is some(:tumbled)
-pub live can_undo = @history.can_undo()
+pub live can_undo = @draft.can_undo()
 
 // What's saved for the still scene of the pose on show.
 pub live best_pose: Stack? = if @cue is none {
@@ -90,7 +87,7 @@ tested claim @skeleton == Skeleton(@stack) and @outfit == disguise.dress(@stack)
 tested claim @finding == inspection.inspect(Silhouette(@outfit), Figure(@level.posture(@moment)))
 
 tested claim if @ruling is some(verdict) {
-  verdict == judge(stands(@stack, @level), @finding?.centimeters() else 0, @level.standard())
+  verdict == judge(@level.stands(@stack), @finding?.centimeters() else 0, @level.standard())
 }
 
 tested claim if @level is :still(_) { @moment == 0 and @act == Act(@stack) }
@@ -107,8 +104,9 @@ fn is_newcomer(setting: Level) -> Bool {
   setting == :still(:queue) and savings.progress.stars(:queue) == 0
 }
 
-fn stands(posed: Stack, setting: Level) -> Bool {
-  Balance(Skeleton(posed), setting.chair()).is_steady()
+fn first_draft() -> Draft {
+  first = Level.still(savings.progress.unpassed() else Scene.queue)
+  Draft(first, starting_act(first))
 }
 
 // A saved pose may have been edited by hand, so it's only used if it stands.
@@ -119,7 +117,7 @@ fn starting_act(setting: Level) -> Act {
   }
 
   best = saved else return setting.opening()
-  if Cue.all.all(each => stands(best.stack(each), setting)) { best } else { setting.opening() }
+  if Cue.all.all(each => setting.stands(best.stack(each))) { best } else { setting.opening() }
 }
 
 // Shows a pose as part of a gesture that's still going on.
@@ -130,28 +128,22 @@ pub fn preview(next: Stack) {
 }
 
 fn preview_act(take next: Act) {
-  if @before_gesture is none { @before_gesture = @act }
-  adopt(next)
+  @previewed = next
+  drop_stale_performance()
   resume()
 }
 
-fn adopt(take next: Act) {
-  if next != @act { @performance = none }
-  @act = next
+fn drop_stale_performance() {
+  if @performance?.act != @act { @performance = none }
 }
 
 pub fn finish_gesture() {
-  before = @before_gesture.take() else return
-  if before == @act { return }
-
-  is_rescue =
-    @cue is some(cue) and @last_changed_at == cue and not stands(before.stack(cue), @level)
-  if not is_rescue { @history.record(before) }
-  @last_changed_at = @cue
+  if @previewed.take() is some(next) { @draft.change(next, @cue) }
 }
 
 pub fn cancel_gesture() {
-  if @before_gesture.take() is some(before) { adopt(before) }
+  @previewed = none
+  drop_stale_performance()
 }
 
 pub fn change(next: Stack) {
@@ -170,8 +162,8 @@ pub fn start_over() {
 pub fn step_back() {
   finish_gesture()
   (later, shown) = (@act, @moment)
-  if @history.undo(edit @act) { @last_changed_at = none }
-  if @act != later { @performance = none }
+  @draft.step_back()
+  drop_stale_performance()
   changed = Cue.all.filter(each => @act.stack(each) != later.stack(each))
   show(changed.min_by(each => (each.moment - shown).abs())?.moment else shown)
 }
@@ -182,24 +174,14 @@ pub fn show(next: MomentNumber) {
   resume()
 }
 
-// After a performance, all three poses are kept. Otherwise this takes back the step that toppled
-// the pose on show. If other steps have come since, that pose alone gets the last angles that
-// stand.
+// After a performance, all three poses are kept.
 pub fn climb_back() {
   finish_gesture()
   if @phase is :performed(_) { return resume() }
 
-  fallen = @cue else return
-  var past = copy @history, earlier = copy @act
-  if past.undo(edit earlier) and stands(earlier.stack(fallen), @level) { return step_back() }
-
-  while not stands(@pose.posed_like(earlier.stack(fallen)), @level) {
-    if not past.undo(edit earlier) {
-      return change(@pose.posed_like(@level.opening().stack(fallen)))
-    }
-  }
-
-  change(@pose.posed_like(earlier.stack(fallen)))
+  @draft.climb_back(@cue else return)
+  drop_stale_performance()
+  resume()
 }
 
 pub fn topple() {
@@ -252,23 +234,20 @@ pub fn open(next: Level) {
 
   finish_gesture()
   if not @balance.is_steady() { climb_back() }
-  @drafts[@level] = @act
+  @left_in[@level] = @act
   enter(next)
 }
 
 pub fn begin_again() {
   savings.forget()
-  @drafts.clear()
+  @left_in.clear()
   enter(:still(:queue))
 }
 
 fn enter(next: Level) {
-  @level = next
+  @draft = Draft(next, @left_in.get(next) else starting_act(next))
   @visits += 1
-  @act = @drafts.get(next) else starting_act(next)
   @performance = none
-  @history.clear()
-  @last_changed_at = none
   @shows_hint = is_newcomer(next)
   show(0)
 }

@@ -2,10 +2,12 @@
 // never leaves moment 0.
 import ./act { Act }
 import ./adult { Posture }
-import ./balance { Chair }
+import ./balance { Balance, Chair }
 import ./moments { Cue, MomentNumber }
 import ./routines { Routine }
 import ./scenes { Scene }
+import ./skeleton { Skeleton }
+import ./stack { Stack }
 import ./verdict { Standard }
 
 pub type Level = still(Scene) | moving(Routine)
@@ -43,6 +45,8 @@ pub table Level.posture(self, moment: MomentNumber) -> Posture {
 pub fn Level.chair(self) -> Chair? {
   if self is :still(scene) { scene.chair() } else { none }
 }
+
+pub fn Level.stands(self, stack: Stack) -> Bool { Balance(Skeleton(stack), @chair()).is_steady() }
 
 pub fn Level.standard(self) -> Standard {
   if self is :still(_) { :still } else { :moving }

@@ -1,0 +1,57 @@
+// The poses that the player is working on in one level, and the ways back to earlier ones.
+import extra/undo
+import ./act { Act }
+import ./levels { Level }
+import ./moments { Cue }
+import ./stack { Stack }
+
+pub type Draft {
+  pub readonly level: Level,
+  pub readonly act: Act,
+  history: undo.History<Act>,
+  last_changed_at: Cue? = none,
+}
+
+pub fn Draft.new(level: Level, take act: Act) -> Draft {
+  Draft { level, act, history: undo.History<Act>.new() }
+}
+
+pub fn Draft.can_undo(self) -> Bool { @history.can_undo() }
+
+// `cue` is the pose on show, if there is one. A change that topples it is one step with those that
+// follow it there, until it stands again. So in a still scene, Undo always goes back to safety.
+pub fn Draft.change(edit self, take next: Act, cue: Cue?) {
+  if next == @act { return }
+
+  is_rescue =
+    cue is some(shown) and @last_changed_at == cue and not @level.stands(@act.stack(shown))
+  if not is_rescue { @history.record(@act) }
+  @last_changed_at = cue
+  @act = next
+}
+
+pub fn Draft.step_back(edit self) {
+  if @history.undo(edit @act) { @last_changed_at = none }
+}
+
+// Takes back the step that toppled a pose. If other steps have come since, that pose alone gets the
+// last angles that stand.
+pub fn Draft.climb_back(edit self, fallen: Cue) {
+  var past = copy @history, earlier = copy @act
+  if past.undo(edit earlier) and @level.stands(earlier.stack(fallen)) { return @step_back() }
+
+  var next = copy @act
+  next.set(fallen, @last_standing(fallen))
+  @change(next, fallen)
+}
+
+// The latest angles of a pose that stand with the order as it is now, or else its opening ones.
+fn Draft.last_standing(self, cue: Cue) -> Stack {
+  var past = copy @history, earlier = copy @act
+  while past.undo(edit earlier) {
+    posed = @act.stack(cue).posed_like(earlier.stack(cue))
+    if @level.stands(posed) { return posed }
+  }
+
+  @act.stack(cue).posed_like(@level.opening().stack(cue))
+}
