@@ -55,3 +55,27 @@ fn Draft.last_standing(self, cue: Cue) -> Stack {
 
   @act.stack(cue).posed_like(@level.opening().stack(cue))
 }
+
+// The order, the sleeves and the other two poses are the same.
+fn agree_but_for(cue: Cue, one: Act, other: Act) -> Bool {
+  claim result == every each: Cue { each == cue or one.stack(each) == other.stack(each) }
+
+  Cue.all.all(each => each == cue or one.stack(each) == other.stack(each))
+}
+
+// Whatever came before, getting up changes only the fallen pose, unless it takes back exactly the
+// latest change, and that's the one that toppled it.
+pub proof fn getting_up_keeps_later_work(draft: Draft, next: Act, shown: Cue?, fallen: Cue) {
+  require draft.level is :moving(_) and next != draft.act
+
+  claim if climbed_after_change(draft, next, shown, fallen) returns risen {
+    agree_but_for(fallen, next, risen)
+      or (risen == draft.act and draft.level.stands(risen.stack(fallen)))
+  }
+}
+
+fn climbed_after_change(take draft: Draft, next: Act, shown: Cue?, fallen: Cue) -> Act {
+  draft.change(next, shown)
+  draft.climb_back(fallen)
+  draft.act
+}
