@@ -158,7 +158,9 @@ three stars.
   on just below the top child's shoulders, and stretch from there.
 - A pointer that's held down anywhere on the children's controls keeps the stack up, and so does a row
   that's been picked up by a key or a tap. A key on a slider doesn't, but each change that it makes
-  starts the 1.8 seconds again, and is one step to undo.
+  starts the 1.8 seconds again.
+- Each drag or key press is one step to undo, but changes made while off balance undo as one step, along
+  with the move that toppled that pose.
 - A child leans up to 80° either way. A shoulder swings 70° back and 180° forward, and a hip 45° back
   and 140° forward. An elbow or a knee folds up to 150°.
 - A rider's two legs move together. When children change places, the poses stay with the places.
@@ -167,8 +169,10 @@ three stars.
 - Order and sleeves can be changed at any moment of a routine. If Undo changes several poses, it shows
   the nearest of them.
 - After a fall in rehearsal, "Climb back up" takes back the move that caused it, as in a still scene.
-  A pose can also be left off balance, and then falls when it's next shown. If other changes have come
-  since, they're kept, and only that pose goes back to angles that stood, or else to its opening ones.
+  Bending just the same joints again, as by a key on a slider, counts as part of that move. If any other
+  changes have come since, even while off balance, they're kept. Only the fallen pose then goes back, to
+  angles that stood or else to its opening ones, and Undo takes that back.
+- A pose can also be left off balance, and then falls when it's next shown.
 - During a performance nobody can be bent, and the main button says "Stop". Moving the timeline or
   opening the offer stops it too, but hiding the browser's tab doesn't. A slow device plays it late,
   and judges every moment.

@@ -27,6 +27,10 @@ pub fn Act.set(edit self, cue: Cue, stack: Stack) {
     }
   }
 
+  claim if have_one_cast(stack, old @stack(cue)) {
+    every other: Cue { other == cue or @stack(other) == old @stack(other) }
+  }
+
   var stacks = [
     stack.posed_like(@stacks[0]),
     stack.posed_like(@stacks[1]),

@@ -3,53 +3,102 @@ import extra/undo
 import ./act { Act }
 import ./levels { Level }
 import ./moments { Cue }
-import ./stack { Stack }
+import ./pose { Joint }
+import ./stack { Stack, Tier, have_one_cast }
+
+// A step of Undo, which began at `before` with `cue` on show. `bent` has the joints that its
+// changes bent there, if each bent just the same ones, as when a key nudges a slider.
+data Step { before: Act, cue: Cue?, is_one_change: Bool, bent: List<(Tier, Joint)>? }
 
 pub type Draft {
   pub readonly level: Level,
   pub readonly act: Act,
-  history: undo.History<Act>,
-  last_changed_at: Cue? = none,
+  latest: Step? = none,
+  earlier: undo.History<Step>,
+
+  // More changes may join the latest step, since nothing has been undone after it.
+  is_open: Bool = false,
 }
 
 pub fn Draft.new(level: Level, take act: Act) -> Draft {
-  Draft { level, act, history: undo.History<Act>.new() }
+  Draft { level, act, earlier: undo.History<Step>.new() }
 }
 
-pub fn Draft.can_undo(self) -> Bool { @history.can_undo() }
+pub fn Draft.can_undo(self) -> Bool { @latest is not none }
+
+fn Draft.stands(self, cue: Cue) -> Bool { @level.stands(@act.stack(cue)) }
 
 // `cue` is the pose on show, if there is one. A change that topples it is one step with those that
 // follow it there, until it stands again. So in a still scene, Undo always goes back to safety.
 pub fn Draft.change(edit self, take next: Act, cue: Cue?) {
   if next == @act { return }
 
-  is_rescue =
-    cue is some(shown) and @last_changed_at == cue and not @level.stands(@act.stack(shown))
-  if not is_rescue { @history.record(@act) }
-  @last_changed_at = cue
+  bent = cue.map(shown => joints_bent(@act.stack(shown), next.stack(shown)))
+  is_rescue = @is_open and cue is some(shown) and @latest?.cue == cue and not @stands(shown)
+  if is_rescue and edit @latest is some(step) {
+    step.is_one_change = false
+    if step.bent != bent { step.bent = none }
+  } else {
+    if @latest is some(step) { @earlier.record(step) }
+    @latest = Step { before: @act, cue, is_one_change: true, bent }
+  }
+
+  @is_open = true
   @act = next
 }
 
-pub fn Draft.step_back(edit self) {
-  if @history.undo(edit @act) { @last_changed_at = none }
+fn joints_bent(before: Stack, after: Stack) -> List<(Tier, Joint)> {
+  var bent = List<(Tier, Joint)>()
+  for tier in Tier.all {
+    (from, to) = (before.pose(tier), after.pose(tier))
+    for joint in Joint.all {
+      if from.angle(joint) != to.angle(joint) { bent.push((tier, joint)) }
+    }
+  }
+
+  bent
 }
 
-// Takes back the step that toppled a pose. If other steps have come since, that pose alone gets the
-// last angles that stand.
+pub fn Draft.step_back(edit self) {
+  var step = @latest.take() else return
+  @act = step.before
+  @is_open = false
+  if @earlier.undo(edit step) { @latest = step }
+}
+
+// Takes back the move that toppled a pose. If other changes have come since, that pose alone gets
+// the last angles that stand, as a step of its own.
 pub fn Draft.climb_back(edit self, fallen: Cue) {
-  var past = copy @history, earlier = copy @act
-  if past.undo(edit earlier) and @level.stands(earlier.stack(fallen)) { return @step_back() }
+  claim @level is :still(_)
+    or agree_but_for(fallen, old @act, @act)
+    or (old @latest is some(step)
+      and step.is_one_change
+      and @act == step.before
+      and @level.stands(@act.stack(fallen)))
+
+  if @level is :still(_) or @is_toppled_by_last_move(fallen) { return @step_back() }
 
   var next = copy @act
   next.set(fallen, @last_standing(fallen))
+  @is_open = false
   @change(next, fallen)
+}
+
+// The latest step is a single move, and the pose stood before it.
+fn Draft.is_toppled_by_last_move(self, fallen: Cue) -> Bool {
+  step = @latest else return false
+  is_nudging = step.bent is not none and agree_but_for(fallen, step.before, @act)
+  (step.is_one_change or is_nudging) and @level.stands(step.before.stack(fallen))
 }
 
 // The latest angles of a pose that stand with the order as it is now, or else its opening ones.
 fn Draft.last_standing(self, cue: Cue) -> Stack {
-  var past = copy @history, earlier = copy @act
-  while past.undo(edit earlier) {
-    posed = @act.stack(cue).posed_like(earlier.stack(cue))
+  claim have_one_cast(result, @act.stack(cue))
+
+  var past = copy self
+  while past.can_undo() {
+    past.step_back()
+    posed = @act.stack(cue).posed_like(past.act.stack(cue))
     if @level.stands(posed) { return posed }
   }
 

@@ -41,15 +41,17 @@ fn others(act: Act, cue: Cue) -> List<Stack> {
   Cue.all.filter(each => each != cue).map(each => act.stack(each))
 }
 
-// `latest` is the last change, and the pose that it was made on, unless it's been undone.
-fn expect_fair_climb(fell: Draft, fallen: Cue, latest: (Play, Cue)?) {
+// A change, the pose that it was made on, and the act that it gave.
+data Made { play: Play, shown: Cue, act: Act }
+
+fn expect_fair_climb(fell: Draft, fallen: Cue, made: [Made]) {
   var draft = copy fell
   draft.climb_back(fallen)
   risen = copy draft.act
   expect greeting.stands(risen.stack(fallen))
 
-  // If one change gives it all back, then that change is all that was taken.
-  if latest is some((play, shown)) and play.made_on(risen, shown) == fell.act { return }
+  // If making the change that led here gives it all back, then that's all that was taken.
+  if made.any(it => it.act == fell.act and it.play.made_on(risen, it.shown) == fell.act) { return }
 
   expect others(risen, fallen) == others(fell.act, fallen)
   draft.step_back()
@@ -58,7 +60,7 @@ fn expect_fair_climb(fell: Draft, fallen: Cue, latest: (Play, Cue)?) {
 
 test "getting up takes back just the move that toppled a pose, or loses nothing" (plays: [Play]) {
   var draft = Draft(greeting, greeting.opening()), shown = Cue.middle
-  var latest: (Play, Cue)? = none
+  var made = List<Made>()
   for play in plays {
     before = copy draft.act
     match play {
@@ -68,12 +70,24 @@ test "getting up takes back just the move that toppled a pose, or loses nothing"
       else => draft.change(play.made_on(before, shown), shown)
     }
 
-    if draft.act != before {
-      latest = if play is :undo | :climb { none } else { (play, shown) }
-    }
-
+    if draft.act != before { made.push(Made { play, shown, act: draft.act }) }
     for cue in Cue.all {
-      if not greeting.stands(draft.act.stack(cue)) { expect_fair_climb(draft, cue, latest) }
+      if not greeting.stands(draft.act.stack(cue)) { expect_fair_climb(draft, cue, made) }
     }
   }
+}
+
+test "a restack that toppled a pose is still what's taken back, once later changes are undone" {
+  var draft = Draft(greeting, greeting.opening())
+  for play in [Play.tweak(:bow), :tweak(:nod)] {
+    draft.change(play.made_on(draft.act, :finish), :finish)
+  }
+
+  bowing = copy draft.act
+  draft.change(Play.seat_on_top(:maud).made_on(bowing, :start), :start)
+  draft.change(Play.tweak(:wave).made_on(draft.act, :start), :start)
+  draft.step_back()
+  expect draft.act != bowing and not greeting.stands(draft.act.stack(:finish))
+  draft.climb_back(:finish)
+  expect draft.act == bowing
 }
