@@ -61,11 +61,13 @@ test "climbing back up keeps the rescue of another pose, and Undo takes back the
   }
 }
 
-test "leaving in place of the fall keeps the rescue too" {
+test "leaving in place of the fall keeps the rescue too, and the pose that's off balance" {
   set_time_limit(120s)
   tab = rescue_one_of_two()
   leave_and_return(tab)
   expect_rescue_kept(tab)
+  go_to(tab, 20)
+  expect gauge(tab) == ["Off balance!"] and gap(tab) == "10 cm"
 }
 
 test "a sleeve that's changed while off balance outlasts the fall" {
@@ -88,4 +90,40 @@ test "Undo brings back a joint that was bent while off balance, on the pose that
   expect tab.value("Lean") == "0" and tab.value("Near elbow") == "30"
   tab.press("ctrl+z")
   expect tab.value("Lean") == "-45" and tab.value("Near elbow") == "60"
+}
+
+fn overdo_the_bow() -> BrowserTab {
+  tab = open_greeting()
+  set_bow(tab, :finish)
+  expect gap(tab) == "5 cm"
+  tab.type("Lean", "48")
+  tab
+}
+
+fn expect_overdone_bow(tab: BrowserTab) {
+  go_to(tab, 20)
+  expect tab.value("Lean") == "48" and gap(tab) == "11 cm" and gauge(tab) == ["Off balance!"]
+}
+
+test "leaving keeps a pose that was only looked at, before or after it falls" {
+  set_time_limit(120s)
+  tab = overdo_the_bow()
+  go_to(tab, 0)
+  leave_and_return(tab)
+  expect_overdone_bow(tab)
+  leave_and_return(tab)
+  expect_overdone_bow(tab)
+  wait(2s)
+  expect has_fallen(tab)
+  leave_and_return(tab)
+  expect_overdone_bow(tab)
+}
+
+test "leaving takes back a move that has just toppled the pose on show, before or after it falls" {
+  set_time_limit(120s)
+  tab = overdo_the_bow()
+  wait(each(0s, 2s))
+  leave_and_return(tab)
+  go_to(tab, 20)
+  expect tab.value("Lean") == "36" and gap(tab) == "5 cm"
 }
