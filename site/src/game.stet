@@ -233,7 +233,7 @@ pub fn open(next: Level) {
   if next == @level { return }
 
   finish_gesture()
-  if not @balance.is_steady() { climb_back() }
+  if @phase is not :performed(_) { @draft.leave(@cue) }
   @left_in[@level] = @act
   enter(next)
 }

@@ -105,6 +105,13 @@ fn Draft.last_standing(self, cue: Cue) -> Stack {
   @act.stack(cue).posed_like(@level.opening().stack(cue))
 }
 
+// The act is kept for the next visit, but Undo isn't, so whatever this takes back is gone for good.
+pub fn Draft.leave(edit self, shown: Cue?) {
+  claim if @level is :moving(_) and not old @is_open { @act == old @act }
+
+  if shown is some(cue) and not @stands(cue) { @climb_back(cue) }
+}
+
 // The order, the sleeves and the other two poses are the same.
 fn agree_but_for(cue: Cue, one: Act, other: Act) -> Bool {
   claim result == every each: Cue { each == cue or one.stack(each) == other.stack(each) }
@@ -126,5 +133,25 @@ pub proof fn getting_up_keeps_later_work(draft: Draft, next: Act, shown: Cue?, f
 fn climbed_after_change(take draft: Draft, next: Act, shown: Cue?, fallen: Cue) -> Act {
   draft.change(next, shown)
   draft.climb_back(fallen)
+  draft.act
+}
+
+// Leaving changes nothing, unless it takes back exactly the latest change, and that's the one that
+// toppled the pose on show.
+pub proof fn leaving_keeps_later_work(draft: Draft, next: Act, shown: Cue?, last_shown: Cue?) {
+  require draft.level is :moving(_) and next != draft.act
+
+  claim if left_after_change(draft, next, shown, last_shown) returns kept {
+    kept == next
+      or (kept == draft.act
+        and last_shown is some(cue)
+        and draft.level.stands(kept.stack(cue))
+        and not draft.level.stands(next.stack(cue)))
+  }
+}
+
+fn left_after_change(take draft: Draft, next: Act, shown: Cue?, last_shown: Cue?) -> Act {
+  draft.change(next, shown)
+  draft.leave(last_shown)
   draft.act
 }

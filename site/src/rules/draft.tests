@@ -20,6 +20,7 @@ type Play =
   | start_over
   | undo
   | climb
+  | come_back
 
 fn Play.made_on(self, take act: Act, shown: Cue) -> Act {
   var stack = act.stack(shown)
@@ -33,6 +34,16 @@ fn Play.made_on(self, take act: Act, shown: Cue) -> Act {
 
   act.set(shown, stack)
   act
+}
+
+fn Play.make(self, edit draft: Draft, edit shown: Cue) {
+  match self {
+    :go_to(cue) => shown = cue
+    :undo => draft.step_back()
+    :climb => if not greeting.stands(draft.act.stack(shown)) { draft.climb_back(shown) }
+    :come_back => draft = Draft(greeting, draft.act)
+    else => draft.change(@made_on(draft.act, shown), shown)
+  }
 }
 
 const greeting = Level.moving(:greeting)
@@ -63,16 +74,35 @@ test "getting up takes back just the move that toppled a pose, or loses nothing"
   var made = List<Made>()
   for play in plays {
     before = copy draft.act
-    match play {
-      :go_to(cue) => shown = cue
-      :undo => draft.step_back()
-      :climb => if not greeting.stands(before.stack(shown)) { draft.climb_back(shown) }
-      else => draft.change(play.made_on(before, shown), shown)
-    }
-
+    play.make(edit draft, edit shown)
     if draft.act != before { made.push(Made { play, shown, act: draft.act }) }
     for cue in Cue.all {
       if not greeting.stands(draft.act.stack(cue)) { expect_fair_climb(draft, cue, made) }
+    }
+  }
+}
+
+test "leaving takes back at most the change that has just toppled the pose on show" (
+  plays: [Play],
+) {
+  var draft = Draft(greeting, greeting.opening()), shown = Cue.middle
+  var before_change: Act? = none
+  for play in plays {
+    before = copy draft.act
+    play.make(edit draft, edit shown)
+    if play is :undo | :climb | :come_back {
+      if draft.act != before or play == :come_back { before_change = none }
+    } else if draft.act != before {
+      before_change = before
+    }
+
+    for cue in Cue.all {
+      var left = copy draft
+      left.leave(cue)
+      expect left.act == draft.act
+        or (left.act == before_change
+          and greeting.stands(left.act.stack(cue))
+          and not greeting.stands(draft.act.stack(cue)))
     }
   }
 }
