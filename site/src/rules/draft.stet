@@ -21,6 +21,8 @@ pub type Draft {
 }
 
 pub fn Draft.new(level: Level, take act: Act) -> Draft {
+  claim not result.is_open
+
   Draft { level, act, earlier: undo.History<Step>.new() }
 }
 
@@ -60,6 +62,8 @@ fn joints_bent(before: Stack, after: Stack) -> List<(Tier, Joint)> {
 }
 
 pub fn Draft.step_back(edit self) {
+  claim if old @can_undo() { not @is_open }
+
   var step = @latest.take() else return
   @act = step.before
   @is_open = false
@@ -106,10 +110,16 @@ fn Draft.last_standing(self, cue: Cue) -> Stack {
 }
 
 // The act is kept for the next visit, but Undo isn't, so whatever this takes back is gone for good.
+// In a routine, that's only ever the one change that has just toppled the pose on show.
 pub fn Draft.leave(edit self, shown: Cue?) {
   claim if @level is :moving(_) and not old @is_open { @act == old @act }
 
-  if shown is some(cue) and not @stands(cue) { @climb_back(cue) }
+  cue = shown else return
+  is_just_made = @is_open and @latest is some(step) and step.is_one_change
+  if not @stands(cue)
+      and (@level is :still(_) or (is_just_made and @is_toppled_by_last_move(cue))) {
+    @step_back()
+  }
 }
 
 // The order, the sleeves and the other two poses are the same.
