@@ -1,6 +1,7 @@
 import test_tabs { BrowserTab, css, open_tab, role, wait }
 import ./driver {
-  coat, is_waving, on_lean, otis_hand, point_at, point_at_lean, points_of, pull, speech, waving,
+  coat, has_fallen, is_waving, on_lean, otis_hand, point_at, point_at_lean, points_of, pull, speech,
+  waving,
 }
 import ./rules/helpers { is_at }
 import ./rules/vector { Vector, at }
@@ -95,16 +96,51 @@ test "Lean can be dragged past the hips' limit and back, and the legs come back 
   expect ["Lean", "Near hip", "Far hip"].map(slider => tab.value(slider)) == ["0", "0", "0"]
 }
 
-test "a touch on a slider that's interrupted can be undone" {
+test "a touch on a slider that's interrupted is put back" {
   tab = open_tab("/")
   tab.click(role(:tab, "Maud"))
   (from, to) = (on_lean(tab, 0.0), on_lean(tab, 20.0))
   tab.finger_down("Lean", from.x, from.y)
   tab.finger_move("Lean", to.x, to.y)
+  expect tab.value("Lean") != "0"
   tab.cancel_touch()
-  expect tab.value("Lean") != "0" and tab.is_enabled("Undo")
+  expect tab.value("Lean") == "0" and tab.is_disabled("Undo")
+}
+
+fn open_on_phone(title: Str) -> BrowserTab {
+  tab = open_tab("/")
+  tab.resize(390, 800)
+  tab.click(title)
+  tab.click(role(:tab, "Maud"))
+  tab
+}
+
+// Leaves every slider in view, with a little of the page still to scroll.
+fn scroll_to_sliders(tab: BrowserTab) {
+  tab.scroll_by(css("html"), 0.0, 2000.0)
+  tab.scroll_by(css("html"), 0.0, -15.0)
+}
+
+fn page_top(tab: BrowserTab) -> F64 { tab.bounding_box(css("html")).y }
+
+test "a swipe up from a slider scrolls the page and bends nobody, and a sideways drag sets it" {
+  set_time_limit(120s)
+  tab = open_on_phone("The queue")
+  scroll_to_sliders(tab)
+  (top, spot) = (page_top(tab), on_lean(tab, 68.0))
+  tab.finger_down("Lean", spot.x, spot.y)
+  tab.finger_move("Lean", spot.x, spot.y - 120.0)
+  tab.finger_up()
+  expect page_top(tab) < top and tab.value("Lean") == "0" and tab.is_disabled("Undo")
+  wait(3s)
+  expect not has_fallen(tab)
+
+  tab.finger_down("Lean", spot.x, spot.y)
+  tab.finger_move("Lean", on_lean(tab, 10.0).x, spot.y)
+  tab.finger_up()
+  expect tab.value("Lean") == "11"
   tab.click("Undo")
-  expect tab.value("Lean") == "0"
+  expect tab.value("Lean") == "0" and tab.is_disabled("Undo")
 }
 
 test "Escape puts a slider back" {
