@@ -1,7 +1,7 @@
 import test_tabs { BrowserTab, css, open_tab, role, wait }
 import ./driver {
   coat, has_fallen, is_waving, on_lean, otis_hand, point_at, point_at_lean, points_of, pull, speech,
-  waving,
+  stamp, waving,
 }
 import ./rules/helpers { is_at }
 import ./rules/vector { Vector, at }
@@ -141,6 +141,78 @@ test "a swipe up from a slider scrolls the page and bends nobody, and a sideways
   expect tab.value("Lean") == "11"
   tab.click("Undo")
   expect tab.value("Lean") == "0" and tab.is_disabled("Undo")
+}
+
+// A swipe that's exactly diagonal scrolls, and the browser goes on dragging the slider too.
+const swipes = [at(0.0, -96.0), at(0.0, 96.0), at(-40.0, -96.0), at(-96.0, -96.0), at(96.0, 96.0)]
+
+test "a swipe that scrolls changes nothing, whichever slider it starts on and way it goes" {
+  set_time_limit(180s)
+  tab = open_on_phone(each("The queue", "The greeting"))
+  tab.set_reduced_motion(true)
+  tab.click("Face the banker")
+  seen = (coat(tab), stamp(tab), speech(tab), tab.count(css(".mark")))
+  for (label, x) in [("Lean", 200.0), ("Near elbow", 60.0), ("Far hip", 120.0)] {
+    for swipe in swipes {
+      scroll_to_sliders(tab)
+      (top, angle) = (page_top(tab), tab.value(label))
+      tab.finger_down(label, x, 10.0)
+      tab.finger_move(label, x + swipe.x, 10.0 + swipe.y)
+      tab.finger_up()
+      expect page_top(tab) != top and tab.value(label) == angle and tab.is_disabled("Undo")
+      expect (coat(tab), stamp(tab), speech(tab), tab.count(css(".mark"))) == seen
+    }
+  }
+
+  tab.press_in("Lean", "right")
+  expect tab.value("Lean") == "1"
+}
+
+type Ending = lifted | interrupted
+
+test "a tap or a drag is one step if the finger is lifted, and none if it's interrupted" {
+  set_time_limit(180s)
+  tab = open_on_phone("The queue")
+  scroll_to_sliders(tab)
+  before = coat(tab)
+
+  // Where another finger comes and goes meanwhile.
+  visit = each(none, some((css(".whole span"), 99.0, 2.0)), some((css(".room"), 46.0, -136.0)))
+  for distance in [0.0, -40.0] {
+    for ending in Ending.all {
+      tab.finger_down("Near elbow", 120.0, 10.0)
+      tab.finger_move("Near elbow", 120.0 + distance, 10.0)
+
+      if visit is some((target, x, y)) {
+        tab.finger_down(target, x, y, finger: 2)
+        tab.finger_up(finger: 2)
+      }
+
+      if ending == :lifted {
+        tab.finger_up()
+        expect tab.value("Near elbow") != "30"
+        tab.press("ctrl+z")
+      } else {
+        tab.cancel_touch()
+      }
+
+      expect coat(tab) == before and tab.value("Near elbow") == "30" and tab.is_disabled("Undo")
+    }
+  }
+}
+
+test "of two fingers on two sliders, only one that's lifted leaves its move" {
+  tab = open_on_phone("The queue")
+  scroll_to_sliders(tab)
+  tab.finger_down("Near elbow", 120.0, 10.0)
+  tab.finger_move("Near elbow", 80.0, 10.0)
+  tab.finger_down("Far elbow", 120.0, 10.0, finger: 2)
+  tab.finger_up(finger: 2)
+  expect tab.value("Near elbow") != "30" and tab.value("Far elbow") != "15"
+  tab.cancel_touch()
+  expect tab.value("Near elbow") == "30" and tab.value("Far elbow") != "15"
+  tab.press("ctrl+z")
+  expect tab.value("Far elbow") == "15" and tab.is_disabled("Undo")
 }
 
 test "Escape puts a slider back" {
