@@ -166,6 +166,9 @@ three stars.
 - A pointer that's held down anywhere on the children's controls keeps the stack up, and so does a row
   that's been picked up by a key or a tap. A key on a slider doesn't, but each change that it makes
   starts the 1.8 seconds again.
+- A touch on a child's slider counts once it's lifted or moves sideways. If it scrolls the page or is
+  interrupted, the pose is as it was, with nothing to undo. While it's setting a slider, a second finger
+  can set another, but can't drag in the picture.
 - Each drag or key press is one step to undo, but changes made while off balance undo as one step, along
   with the move that toppled that pose.
 - A child leans up to 80° either way. A shoulder swings 70° back and 180° forward, and a hip 45° back

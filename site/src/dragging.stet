@@ -4,7 +4,7 @@ import ./game
 import ./rules/handles { Handle }
 import ./rules/pose { Joint }
 import ./rules/stack { Stack, Tier }
-import ./rules/vector { Vector }
+import ./rules/vector { Vector, at }
 
 // How near to a handle, in centimeters, a press has to be.
 const mouse_reach = 11.0
@@ -12,6 +12,9 @@ const finger_reach = 16.0
 
 // A press is only a drag once it has moved this far, so a click bends nothing.
 const slack = 0.8
+
+// A finger is only dragging a slider once it has moved this many pixels sideways.
+const finger_slack = 8.0
 
 // Each move pulls on the stack as it was at the press, so a joint that hits its limit on the way
 // comes back unharmed. `offset` keeps the part from jumping to the pointer.
@@ -24,15 +27,27 @@ var hovered: Handle? = none
 // dragging.
 var on_controls = Set<Int>()
 
-// The slider that one of those pointers has moved.
 data Slider { tier: Tier, joint: Joint }
 
-var sliding: Slider? = none
+// A pointer that's down on a slider. The browser moves a slider to a finger as soon as it lands,
+// even if it has come to scroll. So `degrees` only counts once it's dragged or lifted.
+data Slide {
+  slider: Slider,
+  landed_at: Vector,
+  is_dragged: Bool,
+  degrees: Int? = none,
 
-// The browser goes on dragging a slider that has been put back, so it's ignored until it's let go.
-var abandoned: Slider? = none
+  // The browser goes on dragging a slider that has been put back, so it's ignored until it's let
+  // go.
+  is_abandoned: Bool = false,
+}
 
-pub live is_dragging = @grip is not none or @sliding is not none
+var slides = Map<Int, Slide>()
+
+// The browser has taken a finger for scrolling. If it goes diagonally, it drags the slider too.
+var is_scrolling = false
+
+pub live is_dragging = @grip is not none or @slides.any((_, held) => held.degrees is not none)
 pub live is_holding = @grip is not none or not @on_controls.is_empty()
 pub live lit: Handle? = if @grip is some(held) { held.handle } else { @hovered }
 
@@ -40,14 +55,13 @@ pub live lit: Handle? = if @grip is some(held) { held.handle } else { @hovered }
 tested claim @is_holding or game.previewed is none
 
 pub fn press(event: PointerEvent, point: Vector) {
-  if event.button != 0 or @grip is not none or game.has_fallen or game.is_performing { return }
+  if event.button != 0 or @is_dragging or game.has_fallen or game.is_performing { return }
 
   game.resume()
   if game.cue is none { return }
 
   reach = if event.touch { finger_reach } else { mouse_reach }
   handle = handles.nearest(game.skeleton, point, reach) else return
-  finish_slide()
   offset = handle.position(game.skeleton) - point
   @grip = Grip { pointer: event.id, handle, start: game.stack, pressed_at: point, offset }
 }
@@ -86,45 +100,100 @@ pub fn cancel() {
   if not @is_dragging { return }
 
   @grip = none
-  if @sliding.take() is some(slider) { @abandoned = slider }
+  for _, edit held in @slides {
+    if held.degrees.take() is not none { held.is_abandoned = true }
+  }
+
   game.cancel_gesture()
 }
 
 pub fn leave() { @hovered = none }
 
-// As in the picture, each move of a drag starts from the stack as it was before. A key has no
-// drag, so each press of one is a whole gesture.
+pub fn press_slider(event: PointerEvent, tier: Tier, joint: Joint) {
+  if event.button != 0 { return }
+
+  @slides[event.id] = Slide {
+    slider: Slider { tier, joint },
+    landed_at: at(event.client_x, event.client_y),
+    is_dragged: not (event.touch or event.pen),
+  }
+}
+
+fn move_on_slider(pointer: Int, point: Vector) {
+  held = @slides.get(pointer) else return
+  travel = point - held.landed_at
+  if held.is_dragged or travel.x.abs() <= max(travel.y.abs(), finger_slack) { return }
+
+  @slides[pointer].is_dragged = true
+  if held.degrees is not none { show_slides() }
+}
+
+// The browser only reports a move away from the thumb, so that has to stay under the finger.
+pub fn thumb(tier: Tier, joint: Joint) -> Int? {
+  @slides.values().first_where(held => held.slider == Slider { tier, joint })?.degrees
+}
+
+// A key has no drag, so each press of one is a whole gesture.
 pub fn slide(tier: Tier, joint: Joint, degrees: Int) {
+  if @is_scrolling or game.cue is none { return }
+
   slider = Slider { tier, joint }
-  if @abandoned == slider or game.cue is none { return }
+  pointer = @slides.keys().first_where(id => @slides[id].slider == slider)
+  if pointer is some(id) and @slides[id].is_abandoned { return }
   if @grip is not none { cancel() }
-  if @sliding != slider { finish_slide() }
-  @sliding = slider
+  if pointer is some(id) { @slides[id].degrees = degrees } else { settle(slider, degrees) }
+  show_slides()
+}
 
+fn Slider.set(self, edit stack: Stack, degrees: Int) {
+  if @joint == :lean { stack.lean(@tier, degrees) } else { stack.turn(@tier, @joint, degrees) }
+}
+
+// Makes one slider's move a step of its own, whatever other fingers are doing.
+fn settle(slider: Slider, degrees: Int) {
   var next = copy game.pose
-  if joint == :lean { next.lean(tier, degrees) } else { next.turn(tier, joint, degrees) }
+  slider.set(edit next, degrees)
   game.preview(next)
-  if @on_controls.is_empty() { finish_slide() }
+  game.finish_gesture()
 }
 
-fn finish_slide() {
-  if @sliding.take() is not none { game.finish_gesture() }
+// As in the picture, each move of a drag starts from the stack as it was before.
+fn show_slides() {
+  var next = copy game.pose
+  for _, held in @slides {
+    if held.is_dragged and held.degrees is some(degrees) { held.slider.set(edit next, degrees) }
+  }
+
+  if next == game.pose { game.cancel_gesture() } else { game.preview(next) }
 }
 
-fn let_go_of_controls(pointer: Int) {
+fn let_go_of_controls(pointer: Int, is_lifted: Bool) {
   if not @on_controls.swap_remove(pointer) { return }
 
-  finish_slide()
-  @abandoned = none
+  held = @slides.swap_remove(pointer) else return
+  if not is_lifted { @is_scrolling = true }
+  degrees = held.degrees else return
+  if is_lifted { settle(held.slider, degrees) }
+  show_slides()
+}
+
+fn end_touch(event: TouchEvent) {
+  if event.touches.is_empty() { @is_scrolling = false }
 }
 
 // A row keeps its press from bubbling, so this listens on the way down. A control can be let go
 // anywhere, so it's the window that listens for that.
 pub fn watch_controls(panel: HTMLElement) {
-  panel.on_pointerdown(
-    down => if down.button == 0 { @on_controls.add(down.pointer_id) },
-    capture: true,
+  panel.on_pointerdown(down => {
+    @is_scrolling = false
+    if down.button == 0 { @on_controls.add(down.pointer_id) }
+  }, capture: true)
+
+  panel.on_pointermove(
+    moved => move_on_slider(moved.pointer_id, at(moved.client_x, moved.client_y))
   )
-  window.on_pointerup(up => let_go_of_controls(up.pointer_id), capture: true)
-  window.on_pointercancel(lost => let_go_of_controls(lost.pointer_id), capture: true)
+  window.on_pointerup(up => let_go_of_controls(up.pointer_id, true), capture: true)
+  window.on_pointercancel(lost => let_go_of_controls(lost.pointer_id, false), capture: true)
+  window.on_touchend(ended => end_touch(ended), capture: true)
+  window.on_touchcancel(ended => end_touch(ended), capture: true)
 }

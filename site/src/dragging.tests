@@ -138,13 +138,13 @@ test "a swipe up from a slider scrolls the page and bends nobody, and a sideways
   tab.finger_down("Lean", spot.x, spot.y)
   tab.finger_move("Lean", on_lean(tab, 10.0).x, spot.y)
   tab.finger_up()
-  expect tab.value("Lean") == "11"
+  expect tab.value("Lean") == "10"
   tab.click("Undo")
   expect tab.value("Lean") == "0" and tab.is_disabled("Undo")
 }
 
 // A swipe that's exactly diagonal scrolls, and the browser goes on dragging the slider too.
-const swipes = [at(0.0, -96.0), at(0.0, 96.0), at(-40.0, -96.0), at(-96.0, -96.0), at(96.0, 96.0)]
+const swipes = [at(0.0, -64.0), at(0.0, 64.0), at(-24.0, -64.0), at(-64.0, -64.0), at(64.0, 64.0)]
 
 test "a swipe that scrolls changes nothing, whichever slider it starts on and way it goes" {
   set_time_limit(180s)
@@ -152,7 +152,7 @@ test "a swipe that scrolls changes nothing, whichever slider it starts on and wa
   tab.set_reduced_motion(true)
   tab.click("Face the banker")
   seen = (coat(tab), stamp(tab), speech(tab), tab.count(css(".mark")))
-  for (label, x) in [("Lean", 200.0), ("Near elbow", 60.0), ("Far hip", 120.0)] {
+  for (label, x) in [("Lean", 200.0), ("Near elbow", 60.0), ("Far shoulder", 120.0)] {
     for swipe in swipes {
       scroll_to_sliders(tab)
       (top, angle) = (page_top(tab), tab.value(label))
@@ -208,11 +208,21 @@ test "of two fingers on two sliders, only one that's lifted leaves its move" {
   tab.finger_move("Near elbow", 80.0, 10.0)
   tab.finger_down("Far elbow", 120.0, 10.0, finger: 2)
   tab.finger_up(finger: 2)
-  expect tab.value("Near elbow") != "30" and tab.value("Far elbow") != "15"
+  expect tab.value("Near elbow") != "30" and tab.value("Far elbow") != "10"
   tab.cancel_touch()
-  expect tab.value("Near elbow") == "30" and tab.value("Far elbow") != "15"
+  expect tab.value("Near elbow") == "30" and tab.value("Far elbow") != "10"
   tab.press("ctrl+z")
-  expect tab.value("Far elbow") == "15" and tab.is_disabled("Undo")
+  expect tab.value("Far elbow") == "10" and tab.is_disabled("Undo")
+}
+
+test "a finger that lands beside the thumb and drags back to it changes nothing" {
+  tab = open_on_phone("The queue")
+  scroll_to_sliders(tab)
+  thumb = on_lean(tab, 0.0)
+  tab.finger_down("Lean", thumb.x + 16.0, thumb.y)
+  tab.finger_move("Lean", thumb.x, thumb.y)
+  tab.finger_up()
+  expect tab.value("Lean") == "0" and tab.is_disabled("Undo")
 }
 
 test "Escape puts a slider back" {

@@ -92,7 +92,23 @@ test "nobody falls while a finger is on a slider, even if another finger comes a
   tab.finger_down(each(css("h2"), "Far knee"), 5.0, 5.0, finger: 2)
   tab.finger_up(finger: 2)
   expect_no_fall(tab)
-  if each(false, true) { tab.cancel_touch() } else { tab.finger_up() }
+  if each(false, true) {
+    tab.cancel_touch()
+    wait(3s)
+    expect not has_fallen(tab) and gauge(tab) == ["Steady"] and tab.value("Lean") == "0"
+  } else {
+    tab.finger_up()
+    expect_fall_on_time(tab)
+  }
+}
+
+test "a stack that was already off balance falls on time after a touch that's interrupted" {
+  tab = open_tab("/")
+  tab.click(role(:tab, "Maud"))
+  tab.type("Lean", "72")
+  tab.finger_down("Near elbow", 100.0, 5.0)
+  expect_no_fall(tab)
+  tab.cancel_touch()
   expect_fall_on_time(tab)
 }
 

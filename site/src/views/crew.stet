@@ -99,6 +99,7 @@ view Sliders(child: Child) {
     for joint in Joint.all {
       words = joint_label(joint, @tier != :bottom) else continue
       degrees = game.stack.pose(@tier).angle(joint)
+      thumb = dragging.thumb(@tier, joint) else degrees
       <label class.whole={joint == :lean}>
         <span>{words}<output aria-hidden="true">"{degrees}°"</output></span>
         <input
@@ -106,8 +107,9 @@ view Sliders(child: Child) {
           aria-label={words}
           min={joint.low}
           max={joint.high}
-          value={degrees}
+          value={thumb}
           disabled={game.cue is none}
+          on.pointerdown={dragging.press_slider(event, @tier, joint)}
           on.input={dragging.slide(@tier, joint, value)}
         />
       </label>
