@@ -39,3 +39,33 @@ test "on a phone, his bubble stays in view with the picture and the sliders, and
   expect speech(tab) == "Forgive me, but your shoulders seem to be trying to leave."
   expect_stacked(tab, phone, [".speech", ".frame", ".timeline"])
 }
+
+fn expect_readable(tab: BrowserTab) {
+  (bubble, words) = (tab.bounding_box(css(".speech")), tab.bounding_box(css(".speech > span")))
+  expect words.y >= bubble.y and words.y + words.height <= bubble.y + bubble.height
+}
+
+test "on any upright phone, all that he says can be read, and the picture keeps still" {
+  set_time_limit(180s)
+  phone = each((320, 640), (360, 740), (430, 640), (430, 932))
+  is_routine = each(false, true)
+  tab = open_at_sliders(phone, if is_routine { "The getaway" } else { "The queue" })
+  pinned = [".speech", ".frame"].list() + if is_routine { [".timeline"].list() } else { [] }
+  picture = tab.bounding_box(css(".frame"))
+
+  // Each change moves the worst place. At moment 11 he has one of his longest remarks.
+  for (moment, degrees) in [(11, "-10"), (13, "10")] {
+    if is_routine { tab.type("Timeline", "{moment}") } else { tab.type("Lean", degrees) }
+    tab.scroll_by(css("html"), 0.0, 2000.0)
+    expect speech(tab) == "…" and tab.bounding_box(css(".frame")) == picture
+    wait(1s)
+    expect speech(tab) != "…" and tab.bounding_box(css(".frame")) == picture
+    expect_readable(tab)
+    expect_stacked(tab, phone, pinned + [".crew"])
+  }
+
+  for _ in 0..3 {
+    tab.scroll_by(css("html"), 0.0, -70.0)
+    expect_stacked(tab, phone, pinned)
+  }
+}
