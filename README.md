@@ -26,7 +26,8 @@ only been tried in Chromium.
 
 Ctrl+Z undoes a move, and Escape cancels a drag. The browser keeps each scene's best pose. While Hint
 is on and nothing is hovered or held, the dot nearest a lump's ring is lit and named. On a phone, the
-picture stays in view above the sliders. A tumble moves the focus from a slider to "Climb back up".
+banker's bubble and the picture stay in view above the sliders. A tumble moves the focus from a slider to
+"Climb back up".
 
 ### Routines
 
@@ -194,8 +195,9 @@ three stars.
   nearest pose. "Next scene" goes to a routine with no stars, or else to a scene with none.
 - The hint lights no dot for a hollow, or between poses, where there's none to drag.
 - A tumble takes the focus from the timeline and all the children's controls, but not from other buttons.
-- On a short phone, the picture shrinks to leave room for the sliders. Below 576 pixels, as when the
-  phone is on its side, it scrolls with the page.
+- On a short phone, the picture shrinks to leave room for his bubble above it and the sliders below. The
+  bubble keeps one height, whatever he says. Below 576 pixels, as when the phone is on its side, they both
+  scroll with the page.
 
 The owner was asked about these five, and chose to leave them as they are:
 

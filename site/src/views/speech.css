@@ -37,16 +37,17 @@
   .speech {
     position: static;
     translate: none;
-    order: -4;
+    order: -1;
     display: flex;
     align-items: center;
     justify-content: space-between;
     gap: 0.5rem;
     width: auto;
-    height: 4rem;
+    height: calc(var(--bubble) - 0.5rem);
+    margin: 0.25rem 0;
     padding: 0 0.6rem;
     border-radius: 10px;
-    font-size: 0.98rem;
+    font-size: min(0.98rem, 4.2vw);
     line-height: 1.15;
   }
 

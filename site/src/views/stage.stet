@@ -60,8 +60,8 @@ pub view Stage() {
         if game.ruling is some(verdict) { <Stamp verdict={verdict}/> }
       </div>
       if game.level is :moving(routine) { <Timeline routine={routine}/> }
+      <Speech/>
     </div>
-    <Speech/>
     if game.shows_hint and not game.has_fallen {
       <p class="whisper" role="status"><b>"Psst! "</b>{game.level.hint()}</p>
     }

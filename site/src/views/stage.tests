@@ -1,5 +1,5 @@
 // The layout on an upright phone.
-import test_tabs { BrowserTab, css, open_tab, role, wait }
+import test_tabs { BrowserTab, css, open_blank_tab, role, wait }
 import ../driver { speech, stamp }
 
 with test_tabs
@@ -7,8 +7,11 @@ with test_tabs
 // The window's width and height.
 type Phone = (Int, Int)
 
+// The tabs and buttons are taller on a touch screen.
 fn open_at_sliders(phone: Phone, title: Str) -> BrowserTab {
-  tab = open_tab("/")
+  tab = open_blank_tab()
+  tab.add_touch_screen()
+  tab.visit("/")
   tab.resize(phone.0, phone.1)
   tab.click(title)
   tab.click(role(:tab, "Maud"))
