@@ -125,12 +125,11 @@ the right pose, adult and star limits, and draws and says the answer.** Other ga
   - Only tested: which three scenes each routine has, that only the three poses can be bent, and what
     Undo and "Use my best" do.
 - **Getting up or leaving never takes back later work on a routine's other poses.**
-  - Proved: getting up keeps the order, the sleeves and the other two poses, unless it takes back a single
-    change from before which the fallen pose stood. If the player's last action was a change, it can only be
-    that one. Leaving changes nothing, unless it takes back that last change, which toppled the pose on show.
-  - Only tested: that the children stand once they're up, that Undo takes back the climb, and that the
-    toppling move does get taken back. That after an Undo, getting up can only take back the last change
-    that's left.
+  - Proved: getting up after a change keeps the order, the sleeves and the other two poses, unless it takes
+    back just that change, and the fallen pose stood before it. Leaving changes nothing, unless it takes
+    back just the player's last change, and that toppled the pose on show.
+  - Only tested: that getting up keeps later work after an Undo too. That the children then stand, that Undo
+    takes back the climb, and that a move that has just toppled them does get taken back.
 - **A routine earns stars only if all 21 moments stand.**
   - Proved: the moments are played in order, and none is skipped. The first that's off balance is a tumble,
     and nothing is recorded. If all stand, the stars go by the widest gap before rounding, the earliest on a tie.
@@ -183,9 +182,10 @@ three stars.
   Bending just the same joints again, as by a key on a slider, counts as part of that move. If any other
   changes have come since, even while off balance, they're kept. Only the fallen pose then goes back, to
   angles that stood or else to its opening ones, and Undo takes that back.
-- Leaving a routine takes back a drag or a key press that has just toppled the pose on show, if nothing at all
-  has been changed or undone since. Otherwise it changes nothing, whether the children have fallen or not. A
-  pose that's left off balance falls when it's next shown. Leaving a still scene always picks the children up.
+- Leaving a routine takes back a single change that has just toppled the pose on show, unless anything has
+  been changed or undone since, or a performance has just ended. Otherwise it changes nothing, whether the
+  children have fallen or not. A pose that's left off balance falls when it's next shown. Leaving a still
+  scene always picks the children up.
 - During a performance nobody can be bent, and the main button says "Stop". Moving the timeline or
   opening the offer stops it too, but hiding the browser's tab doesn't. A slow device plays it late,
   and judges every moment.

@@ -107,6 +107,22 @@ test "leaving takes back at most the change that has just toppled the pose on sh
   }
 }
 
+test "once Undo has forgotten the angles that stood, the children climb into the opening ones" {
+  var draft = Draft(greeting, greeting.opening())
+  for play in [Play.tweak(:wave), :tweak(:further)] {
+    draft.change(play.made_on(draft.act, :middle), :middle)
+  }
+
+  for count in 0..1200 {
+    draft.change(Play.sleeve(Child.all[count % 2]).made_on(draft.act, :start), :start)
+  }
+
+  draft.climb_back(:middle)
+  opening = greeting.opening().stack(:middle)
+  expect draft.act.stack(:middle).wearer(:near) == :otis
+  expect every tier in Tier.all { draft.act.stack(:middle).pose(tier) == opening.pose(tier) }
+}
+
 test "a restack that toppled a pose is still what's taken back, once later changes are undone" {
   var draft = Draft(greeting, greeting.opening())
   for play in [Play.tweak(:bow), :tweak(:nod)] {
