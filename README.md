@@ -199,7 +199,7 @@ three stars.
   bubble keeps one height, whatever he says. Below 576 pixels, as when the phone is on its side, they both
   scroll with the page.
 
-The owner was asked about these five, and chose to leave them as they are:
+## Known limits
 
 - Only the best passing pose of each scene, or poses of each routine, outlast a reload. Leaving a scene
   also clears its Undo.
@@ -210,6 +210,12 @@ The owner was asked about these five, and chose to leave them as they are:
   near tie he may name the runner-up, or be out by a star.
 - Past the hips' limit, the legs swing with the lean. Within one drag they come back, but after a new
   drag or a key press they stay swung, until Undo or the hips' sliders move them.
+- A tapped row holds the stack up, even while a finger poses it.
+- The latest pose with equal stars replaces the saved one, even if it fits worse.
+- On a phone held sideways, a swipe on the picture doesn't scroll the page.
+- A swipe that starts on the timeline scrolls the page, and also changes the moment on show.
+- "He sees" is faint in a dark high-contrast theme.
+- Touch has only been tried by emulation.
 
 ## The code
 
