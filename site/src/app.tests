@@ -1,10 +1,11 @@
 import test_tabs { BrowserTab, css, open_tab, role, wait }
-import ./driver { otis_hand, points_of, pull }
+import ./driver {
+  coat, coat_in, gauge, is_under_coat, otis_arm, otis_hand, points_of, pull, speech,
+}
 import ./rules/adult { Place }
 import ./rules/anatomy { could_be_called }
 import ./rules/helpers { is_at }
 import ./rules/scenes { Scene }
-import ./rules/shape { Shape }
 import ./rules/skeleton { Skeleton }
 import ./rules/vector { at }
 
@@ -14,11 +15,10 @@ test "the first scene shows Otis's arm poking the coat out past the dotted line"
   tab = open_tab("/")
 
   // His bones are 25 cm long, and point 75 and 105 degrees up from straight down.
-  arm = points_of(tab, ".near-arm.child-otis .arm .paint")
+  arm = otis_arm(tab)
   expect is_at(arm[0], -2.0, 136.0) and is_at(arm[1], 22.15, 129.53) and is_at(arm[2], 46.3, 136.0)
 
-  coat = Shape(points_of(tab, ".stage .cloth-coat"))
-  expect coat.contains(at(51.0, 136.0)) and not coat.contains(at(53.0, 136.0))
+  expect is_under_coat(tab, at(51.0, 136.0)) and not is_under_coat(tab, at(53.0, 136.0))
 
   // The adult's paunch is 21 cm round and 4 cm forward, and his hat is 20.3 cm above his head.
   dotted = points_of(tab, ".dotted")
@@ -28,7 +28,7 @@ test "the first scene shows Otis's arm poking the coat out past the dotted line"
 
 test "the banker's remark, his ruler and its label all point at Otis's hand" {
   tab = open_tab("/")
-  expect tab.texts(css(".speech")) == ["I believe your stomach just waved at me, sir."]
+  expect speech(tab) == "I believe your stomach just waved at me, sir."
 
   // The hand is 42.6 cm from the middle of the paunch. With their radii of 6 and 21, that's 27.6.
   ruler = points_of(tab, ".rule")
@@ -42,7 +42,7 @@ test "in every scene, the banker says the word for the end of his ruler that's o
   tab = open_tab("/")
   for scene in Scene.all {
     tab.click(scene.title)
-    words = tab.texts(css(".speech")).join("").replace(".", " ").replace(",", " ").replace("?", " ")
+    words = speech(tab).replace(".", " ").replace(",", " ").replace("?", " ")
     [place] = Place.all.filter(place => words.words().list().has(place.name))
       else panic("he should name one place, but says: {words}")
     on_adult = points_of(tab, ".rule")[tab.count(css(".ruler.hollow"))]
@@ -69,9 +69,9 @@ test "nothing that's clicked or typed at random breaks the page" {
 
 test "the red hatching is the coat, with the adult cut out of it" {
   tab = open_tab("/")
-  expect points_of(tab, "g[mask] path:nth-child(8)") == points_of(tab, ".cloth-coat")
-  expect points_of(tab, "mask path:nth-child(8)") == points_of(tab, ".wanted path:nth-child(8)")
-  expect points_of(tab, ".wanted path:nth-child(8)") != points_of(tab, ".cloth-coat")
+  expect coat_in(tab, "g[mask]") == coat(tab)
+  expect coat_in(tab, "mask") == coat_in(tab, ".wanted")
+  expect coat_in(tab, ".wanted") != coat(tab)
 }
 
 test "where there's too little coat, the ruler is blue and ends on the adult" {
@@ -80,7 +80,7 @@ test "where there's too little coat, the ruler is blue and ends on the adult" {
   tab.click(role(:tab, "Pip"))
   tab.type("Near shoulder", "0")
   wait(1s)
-  expect tab.texts(css(".speech")) == ["I am waiting for your hand, sir. Adults can usually reach."]
+  expect speech(tab) == "I am waiting for your hand, sir. Adults can usually reach."
   expect tab.count(css(".ruler.hollow")) == 1
 
   // The adult's arm starts 4.6 cm forward, its bones add 15.4 and 28.9, and his glove adds 5.
@@ -94,7 +94,7 @@ test "the chair is drawn where it holds, and only in its own scene" {
   expect tab.attribute(css(".chair"), "transform") == "translate(-74 39)"
   pull(tab, at(10.7, 106.0), at(-62.0, 64.0))
   expect points_of(tab, ".plumb-bottom .support")[0].x == -74.0
-  expect tab.texts(css(".plumb text")) == ["Steady"]
+  expect gauge(tab) == ["Steady"]
 }
 
 test "every limb is drawn where the skeleton has it, and every handle's dot is on its joint" {

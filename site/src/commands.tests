@@ -1,6 +1,6 @@
 // What Climb back up and leaving take back in a routine, and what they keep.
-import test_tabs { BrowserTab, css, role, wait }
-import ./driver { gap, gauge, go_to, has_fallen, on_show, open_greeting, set_sliders }
+import test_tabs { BrowserTab, role, wait }
+import ./driver { gap, gauge, go_to, has_fallen, on_show, open_greeting, set_sliders, top_down }
 import ./rules/moments { Cue }
 
 with test_tabs
@@ -45,7 +45,7 @@ fn rescue_one_of_two() -> BrowserTab {
 fn expect_rescue_kept(tab: BrowserTab) {
   go_to(tab, 10)
   expect gap(tab) == "15 cm" and gauge(tab) != ["Off balance!"]
-  expect tab.texts(css(".who b")) == ["Otis", "Pip", "Maud"]
+  expect top_down(tab) == ["Otis", "Pip", "Maud"]
   expect tab.is_checked("Otis in the near sleeve")
 }
 

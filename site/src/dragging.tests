@@ -1,7 +1,7 @@
 import test_tabs { BrowserTab, css, open_tab, role, wait }
 import ./driver {
-  coat, has_fallen, is_waving, on_lean, otis_hand, point_at, point_at_lean, points_of, pull, speech,
-  stamp, waving,
+  coat, has_fallen, is_waving, lit, mark_count, on_lean, otis_arm, otis_hand, point_at,
+  point_at_lean, pull, speech, stamp, waving,
 }
 import ./rules/helpers { is_at }
 import ./rules/vector { Vector, at }
@@ -21,7 +21,7 @@ test "tucking in one lump turns the banker to the next" {
 test "an arm that's pulled across the room keeps its length" {
   tab = open_tab("/")
   pull(tab, waving, at(180.0, 136.0))
-  arm = points_of(tab, ".near-arm.child-otis .arm .paint")
+  arm = otis_arm(tab)
   expect is_at(arm[0], -2.0, 136.0) and is_at(arm[1], 23.0, 136.0) and is_at(arm[2], 48.0, 136.0)
 }
 
@@ -29,9 +29,9 @@ test "the part under the pointer is named" {
   tab = open_tab("/")
   tab.click("Hint")
   point_at(tab, at(48.0, 140.0))
-  expect tab.texts(css(".lit text")) == ["Otis’s near hand"]
+  expect lit(tab) == ["Otis’s near hand"]
   point_at(tab, at(-34.0, 74.0))
-  expect tab.texts(css(".lit text")) == ["Maud’s far hand"]
+  expect lit(tab) == ["Maud’s far hand"]
   point_at(tab, at(90.0, 40.0))
   expect tab.count(css(".lit")) == 0
 }
@@ -151,7 +151,7 @@ test "a swipe that scrolls changes nothing, whichever slider it starts on and wa
   tab = open_on_phone(each("The queue", "The greeting"))
   tab.set_reduced_motion(true)
   tab.click("Face the banker")
-  seen = (coat(tab), stamp(tab), speech(tab), tab.count(css(".mark")))
+  seen = (coat(tab), stamp(tab), speech(tab), mark_count(tab))
   for (label, x) in [("Lean", 200.0), ("Near elbow", 60.0), ("Far shoulder", 120.0)] {
     for swipe in swipes {
       scroll_to_sliders(tab)
@@ -160,7 +160,7 @@ test "a swipe that scrolls changes nothing, whichever slider it starts on and wa
       tab.finger_move(label, x + swipe.x, 10.0 + swipe.y)
       tab.finger_up()
       expect page_top(tab) != top and tab.value(label) == angle and tab.is_disabled("Undo")
-      expect (coat(tab), stamp(tab), speech(tab), tab.count(css(".mark"))) == seen
+      expect (coat(tab), stamp(tab), speech(tab), mark_count(tab)) == seen
     }
   }
 

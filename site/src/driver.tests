@@ -3,6 +3,7 @@ import test_tabs { BrowserTab, css, open_blank_tab, open_tab, role }
 import ./rules/handles { Handle }
 import ./rules/rehearsals { Setting }
 import ./rules/scenes { Scene }
+import ./rules/shape { Shape }
 import ./rules/skeleton { Skeleton }
 import ./rules/solutions { moves }
 import ./rules/stack { Stack, Tier }
@@ -42,15 +43,13 @@ pub fn point_at_lean(tab: BrowserTab, degrees: F64) {
 // Where Otis's near hand starts, and where it's drawn now.
 pub const waving = at(46.3, 136.0)
 
-pub fn otis_hand(tab: BrowserTab) -> Vector {
-  points_of(tab, ".near-arm.child-otis .arm .paint")[2]
+pub fn otis_arm(tab: BrowserTab) -> List<Vector> {
+  points_of(tab, ".near-arm.child-otis .arm .paint")
 }
 
+pub fn otis_hand(tab: BrowserTab) -> Vector { otis_arm(tab)[2] }
+
 pub fn is_waving(tab: BrowserTab) -> Bool { otis_hand(tab).distance_to(waving) < 0.01 }
-
-pub fn speech(tab: BrowserTab) -> Text { tab.texts(css(".speech")).join("") }
-
-pub fn stamp(tab: BrowserTab) -> List<Text> { tab.texts(css(".stamp")) }
 
 // Makes the moves that win a scene, from its opening pose, with the pointer and the controls.
 pub fn solve(tab: BrowserTab, scene: Scene) {
@@ -99,6 +98,24 @@ pub fn set_sliders(tab: BrowserTab, settings: [Setting]) {
 }
 
 pub fn coat(tab: BrowserTab) -> Text? { tab.attribute(css(".cloth-coat"), "d") }
+
+// A silhouette has a path for each of `Outfit.pieces`, and the coat is the eighth.
+pub fn coat_in(tab: BrowserTab, silhouette: Str) -> Text {
+  tab.attribute(css("{silhouette} path:nth-child(8)"), "d") else panic("{silhouette} has no coat")
+}
+
+pub fn is_under_coat(tab: BrowserTab, point: Vector) -> Bool {
+  Shape(points_of(tab, ".stage .cloth-coat")).contains(point)
+}
+
+pub fn dotted_line(tab: BrowserTab) -> Text? { tab.attribute(css(".dotted"), "d") }
+pub fn heading(tab: BrowserTab) -> Text { tab.texts(css("h2")).join("") }
+pub fn speech(tab: BrowserTab) -> Text { tab.texts(css(".speech")).join("") }
+pub fn named_places(tab: BrowserTab) -> List<Text> { tab.texts(css(".speech strong")) }
+pub fn stamp(tab: BrowserTab) -> List<Text> { tab.texts(css(".stamp")) }
+pub fn lit(tab: BrowserTab) -> List<Text> { tab.texts(css(".lit text")) }
+pub fn top_down(tab: BrowserTab) -> List<Text> { tab.texts(css(".who b")) }
+pub fn mark_count(tab: BrowserTab) -> Int { tab.count(css(".mark")) }
 pub fn gap(tab: BrowserTab) -> Text { tab.texts(css(".gap b")).join("") }
 pub fn gauge(tab: BrowserTab) -> List<Text> { tab.texts(css(".plumb text")) }
 pub fn has_fallen(tab: BrowserTab) -> Bool { tab.count(css(".faller")) == 3 }

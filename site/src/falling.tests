@@ -1,7 +1,7 @@
 import test_tabs { BrowserTab, css, open_tab, role, wait }
 import ./driver {
-  earned, gauge, has_fallen, is_waving, on_lean, point_at, point_at_lean, points_of, pull, solve,
-  speech, stamp,
+  coat, earned, gap, gauge, has_fallen, is_waving, on_lean, point_at, point_at_lean, points_of,
+  pull, solve, speech, stamp, top_down,
 }
 import ./rules/helpers { is_at }
 import ./rules/vector { at }
@@ -121,7 +121,7 @@ test "nobody falls while a child's row is dragged" {
   tab.point_at(css(".seating"), 100.0, 90.0)
   expect_no_fall(tab)
   tab.pointer_up()
-  expect tab.texts(css(".who b")) == ["Otis", "Pip", "Maud"]
+  expect top_down(tab) == ["Otis", "Pip", "Maud"]
   expect_fall_on_time(tab)
 }
 
@@ -132,7 +132,7 @@ test "nobody falls while a child's row is moved by the keys" {
   tab.press("down")
   expect_no_fall(tab)
   tab.press("space")
-  expect tab.texts(css(".who b")) == ["Otis", "Pip", "Maud"]
+  expect top_down(tab) == ["Otis", "Pip", "Maud"]
   expect_fall_on_time(tab)
 }
 
@@ -164,7 +164,7 @@ test "a coat that fits earns nothing if the stack can't stand" {
   solve(tab, :bow)
   tab.click(role(:tab, "Otis"))
   tab.type("Lean", "48")
-  expect tab.texts(css(".gap b")) == ["11 cm"] and gauge(tab) == ["Off balance!"]
+  expect gap(tab) == "11 cm" and gauge(tab) == ["Off balance!"]
   if each(true, false) { tab.click("Face the banker") } else { wait(2s) }
   expect stamp(tab) == ["Three children"] and earned(tab) == [0, 0, 0, 0, 0, 0, 0]
 }
@@ -173,12 +173,12 @@ test "children who fall off the chair climb back onto it" {
   tab = open_tab("/")
   tab.click("The chair")
   solve(tab, :sit)
-  seated = tab.attribute(css(".cloth-coat"), "d")
+  seated = coat(tab)
   tab.click(role(:tab, "Otis"))
   tab.type("Lean", "80")
   wait(2s)
   tab.click("Climb back up")
-  expect tab.attribute(css(".cloth-coat"), "d") == seated
+  expect coat(tab) == seated
 }
 
 test "a rider can slide off a pair of shoulders, which get a gauge of their own" {

@@ -1,7 +1,9 @@
 import json
 import test_tabs { css, open_blank_tab, open_tab, wait }
-import ./driver { is_waving, points_of, progress_key, pull, solve, speech, stamp, waving }
-import ./rules/outfit { Outfit }
+import ./driver {
+  coat, coat_in, dotted_line, gap, heading, is_waving, points_of, progress_key, pull, solve, speech,
+  stamp, waving,
+}
 import ./rules/progress { Progress }
 import ./rules/solutions { solved }
 import ./rules/vector { at }
@@ -10,7 +12,7 @@ with test_tabs
 
 test "a lumpy coat is refused, and the player can go back under it" {
   tab = open_tab("/")
-  expect tab.texts(css(".gap b")) == ["28 cm"] and tab.count(css(".reached")) == 0
+  expect gap(tab) == "28 cm" and tab.count(css(".reached")) == 0
   tab.click("Face the banker")
   expect stamp(tab) == ["Irregular"] and tab.count(css(".disguise.closed")) == 1
   expect speech(tab) == "I believe your stomach just waved at me, sir."
@@ -25,7 +27,7 @@ test "the gauge, the stamp and the remark agree about a pose that only just pass
 
   // Otis's hand ends up 25 cm from the middle of the paunch, which leaves it 10 cm proud.
   pull(tab, at(-1.0, 88.0), at(29.0, 131.0))
-  expect tab.texts(css(".gap b")) == ["10 cm"] and tab.count(css(".banker-doubtful")) == 1
+  expect gap(tab) == "10 cm" and tab.count(css(".banker-doubtful")) == 1
   expect tab.texts(css(".reached")) == ["★☆☆ ≤ 12 cm"]
   tab.click("Face the banker")
   expect stamp(tab) == ["Adult ★☆☆"]
@@ -53,7 +55,7 @@ test "each scene keeps its pose, and Undo doesn't reach into another" {
   wait(1s)
   tucked = speech(tab)
   tab.click("The bow")
-  expect tab.texts(css("h2")) == ["The bow"] and tab.is_visible("Scene 3 of 7")
+  expect heading(tab) == "The bow" and tab.is_visible("Scene 3 of 7")
   expect tab.is_disabled("Undo") and speech(tab) != tucked
   tab.click("The queue")
   expect speech(tab) == tucked
@@ -62,10 +64,8 @@ test "each scene keeps its pose, and Undo doesn't reach into another" {
 test "the small silhouettes are the coat's and the adult's" {
   tab = open_tab("/")
   tab.click("The chair")
-  coat = tab.attribute(css(".cloth-coat"), "d")
-  expect tab.attribute(css(".seen path:nth-child(8)"), "d") == coat
-  expect tab.attribute(css(".expected path:nth-child(8)"), "d")
-    == tab.attribute(css(".wanted path:nth-child(8)"), "d")
+  expect coat_in(tab, ".seen") == coat(tab)
+  expect coat_in(tab, ".expected") == coat_in(tab, ".wanted")
 }
 
 test "the same pose gives the same coat, whichever figure is asked for" {
@@ -73,10 +73,10 @@ test "the same pose gives the same coat, whichever figure is asked for" {
 
   // These two scenes open with the same pose.
   tab.click("The bow")
-  (coat, wanted) = (tab.attribute(css(".cloth-coat"), "d"), tab.attribute(css(".dotted"), "d"))
+  (worn, wanted) = (coat(tab), dotted_line(tab))
   tab.click("The chair")
-  expect tab.attribute(css(".cloth-coat"), "d") == coat
-  expect tab.attribute(css(".dotted"), "d") != wanted
+  expect coat(tab) == worn
+  expect dotted_line(tab) != wanted
 }
 
 test "every scene draws a pose's own garments, whatever was drawn before" {
@@ -87,16 +87,16 @@ test "every scene draws a pose's own garments, whatever was drawn before" {
   tab = open_blank_tab()
   tab.store(:local, progress_key, json.encode(saved))
   tab.visit("/")
-  Outfit { coat, hat, far_sleeve, near_sleeve, .. } = disguise.dress(striding)
+  worn = disguise.dress(striding)
   for scene in Scene.all {
     tab.click(scene.title)
     for (selector, shape) in [
-      (".cloth-coat", coat),
-      (".cloth-hat", hat),
-      ("#coat-edge + .cloth-glove", far_sleeve.glove),
-      ("#coat-edge + .cloth-glove + .cloth-sleeve", far_sleeve.cloth),
-      (".cloth-hat + .cloth-glove", near_sleeve.glove),
-      (".cloth-hat + .cloth-glove + .cloth-sleeve", near_sleeve.cloth),
+      (".cloth-coat", worn.coat),
+      (".cloth-hat", worn.hat),
+      ("#coat-edge + .cloth-glove", worn.far_sleeve.glove),
+      ("#coat-edge + .cloth-glove + .cloth-sleeve", worn.far_sleeve.cloth),
+      (".cloth-hat + .cloth-glove", worn.near_sleeve.glove),
+      (".cloth-hat + .cloth-glove + .cloth-sleeve", worn.near_sleeve.cloth),
     ] {
       drawn = points_of(tab, selector)
       expect drawn.size == shape.corners.size

@@ -1,7 +1,7 @@
 import test_tabs { BrowserTab, css, open_tab, role, wait }
 import ./driver {
-  coat, gauge, go_to, has_fallen, on_show, open_greeting, points_of, pull, set_sliders, speech,
-  stamp,
+  coat, dotted_line, gap, gauge, go_to, has_fallen, mark_count, named_places, on_show,
+  open_greeting, set_sliders, speech, stamp,
 }
 import ./rules/rehearsals { one_star, sitting, two_stars }
 
@@ -14,9 +14,9 @@ fn perform(tab: BrowserTab) {
   wait(4300ms)
 }
 
-fn expect_closing(tab: BrowserTab, verdict: Str, moment: Int, gap: Int, place: Str) {
+fn expect_closing(tab: BrowserTab, verdict: Str, moment: Int, centimeters: Int, place: Str) {
   expect stamp(tab) == [verdict] and on_show(tab) == moment
-  expect tab.texts(css(".gap b")) == ["{gap} cm"] and tab.texts(css(".speech strong")) == [place]
+  expect gap(tab) == "{centimeters} cm" and named_places(tab) == [place]
 }
 
 test "a performance closes the coat, takes about four seconds, and ends on its worst moment" {
@@ -35,14 +35,14 @@ test "under reduced motion, the result comes at once" {
   set_time_limit(120s)
   tab = open_tab("/")
   tab.set_reduced_motion(true)
-  for (title, moment, gap, place) in [
+  for (title, moment, centimeters, place) in [
     ("The signature", 20, 60, "hand"), ("The getaway", 0, 55, "shoulders"),
   ] {
     tab.click(title)
     expect marks(tab) == ""
     tab.click("Face the banker")
-    expect_closing(tab, "Irregular", moment, gap, place)
-    expect tab.count(css(".mark")) == 21
+    expect_closing(tab, "Irregular", moment, centimeters, place)
+    expect mark_count(tab) == 21
   }
 }
 
@@ -56,7 +56,7 @@ test "the timeline's marks stay until the routine changes, and Try again keeps t
   expect_closing(tab, "Adult ★☆☆", 14, 14, "hand")
   expect marks(tab) == "333322333333321233333"
   go_to(tab, 20)
-  expect stamp(tab).is_empty() and tab.count(css(".mark")) == 21
+  expect stamp(tab).is_empty() and mark_count(tab) == 21
   set_sliders(tab, two_stars)
   expect marks(tab) == ""
   tab.click("Face the banker")
@@ -68,7 +68,7 @@ test "the timeline's marks stay until the routine changes, and Try again keeps t
   tab.click("Face the banker")
   tab.click("Try again")
   go_to(tab, 10)
-  expect tab.value("Near shoulder") == "80" and tab.count(css(".mark")) == 21
+  expect tab.value("Near shoulder") == "80" and mark_count(tab) == 21
 }
 
 test "the children tumble at the first moment that's off balance, and keep their poses" {
@@ -77,7 +77,7 @@ test "the children tumble at the first moment that's off balance, and keep their
   set_sliders(tab, sitting)
   perform(tab)
   expect has_fallen(tab) and on_show(tab) == 2 and stamp(tab) == ["Three children"]
-  expect speech(tab) == "…" and tab.count(css(".mark")) == 3
+  expect speech(tab) == "…" and mark_count(tab) == 3
   expect tab.is_visible(role(:img, "Moment 2: tumbled"))
   tab.click("Climb back up")
   wait(3s)
@@ -128,14 +128,14 @@ test "a stopped performance marks just what was played, and the next starts from
   tab.click("Face the banker")
   wait(1100ms)
   tab.press("escape")
-  expect on_show(tab) == 5 and tab.count(css(".mark")) == 6
+  expect on_show(tab) == 5 and mark_count(tab) == 6
   tab.click("Face the banker")
   wait(300ms)
-  expect on_show(tab) == 1 and tab.count(css(".mark")) == 2
+  expect on_show(tab) == 1 and mark_count(tab) == 2
 }
 
 fn seen(tab: BrowserTab) -> List<Text?> {
-  [coat(tab), tab.attribute(css(".dotted"), "d"), tab.attribute(css(".rule"), "d")]
+  [coat(tab), dotted_line(tab), tab.attribute(css(".rule"), "d")]
 }
 
 test "each moment is performed exactly as it's rehearsed, even at one frame a second" {
@@ -162,7 +162,7 @@ test "each moment is performed exactly as it's rehearsed, even at one frame a se
     go_to(tab, moment)
     expect seen(tab) == picture
     wait(1s)
-    worst = tab.texts(css(".speech strong"))
+    worst = named_places(tab)
     if worst != place { remark = "…" }
     if speech(tab) != remark and moment - began >= 5 {
       (remark, place, began) = (speech(tab), worst, moment)

@@ -1,8 +1,8 @@
 import json
 import test_tabs { css, open_blank_tab, open_tab, role, wait }
 import ./driver {
-  coat, earned, go_to, is_waving, on_show, open_greeting, open_saved, progress_key, pull,
-  set_sliders, solve, stamp,
+  coat, earned, gap, go_to, heading, is_waving, named_places, on_show, open_greeting, open_saved,
+  progress_key, pull, set_sliders, solve, stamp, top_down,
 }
 import ./rules/act { Act }
 import ./rules/pose { Pose }
@@ -20,7 +20,7 @@ test "stars and the pose that won them outlast a reload, which opens the next sc
   expect earned(tab) == [0, 0, 0, 0, 0, 0, 0]
   tab.click("Face the banker")
   tab.reload()
-  expect earned(tab) == [3, 0, 0, 0, 0, 0, 0] and tab.texts(css("h2")) == ["The handshake"]
+  expect earned(tab) == [3, 0, 0, 0, 0, 0, 0] and heading(tab) == "The handshake"
   tab.click("The queue")
   expect coat(tab) == winning
 }
@@ -83,7 +83,7 @@ test "an old save keeps its offer, and lends its angles to a routine, place by p
   expect tab.is_disabled("Use my best")
   go_to(tab, 10)
   tab.click("Use my best")
-  expect tab.texts(css(".who b")) == ["Pip", "Otis", "Maud"]
+  expect top_down(tab) == ["Pip", "Otis", "Maud"]
   expect tab.is_checked("Pip in the near sleeve") and tab.is_checked("Pip in the far sleeve")
   for (child, angles) in [
     ("Maud", "0° -14° 108° -20° 15° 0° 0° 0° 0°"),
@@ -125,11 +125,11 @@ test "a routine keeps its best stars and their poses, through a stop, a refusal 
   wait(5s)
   expect stamp(tab) == ["Adult ★★☆"] and earned(tab, "Routines") == [2, 0, 0]
   set_sliders(tab, arm_raised)
-  expect tab.texts(css(".gap b")) == ["6 cm"]
+  expect gap(tab) == "6 cm"
   tab.click("Face the banker")
   wait(5s)
   expect stamp(tab) == ["Irregular"] and on_show(tab) == 7 and coat(tab) != passing
-  expect tab.texts(css(".gap b")) == ["22 cm"] and tab.texts(css(".speech strong")) == ["stomach"]
+  expect gap(tab) == "22 cm" and named_places(tab) == ["stomach"]
 
   tab.reload()
   tab.click("The greeting")

@@ -1,5 +1,7 @@
 import test_tabs { BrowserTab, css, open_tab, role, wait }
-import ./driver { gap, go_to, has_fallen, on_show, open_greeting, set_sliders, speech, stamp }
+import ./driver {
+  gap, go_to, has_fallen, named_places, on_show, open_greeting, set_sliders, speech, stamp,
+}
 import ./rules/rehearsals { sitting }
 
 with test_tabs
@@ -130,7 +132,7 @@ test "all through the getaway, he names the place that the ring is on, or says n
   wait(100ms)
   for moment in 0..=20 {
     expect on_show(tab) == moment
-    named = tab.texts(css(".speech strong")).first() else speech(tab)
+    named = named_places(tab).first() else speech(tab)
     expect named == match moment {
       0..=3 => "shoulders"
       4 => "hat"

@@ -1,5 +1,5 @@
 import test_tabs { BrowserTab, css, open_tab, role }
-import ../driver { is_waving, otis_hand, points_of, waving }
+import ../driver { is_under_coat, is_waving, otis_hand, points_of, top_down, waving }
 import ../rules/helpers { is_at }
 import ../rules/shape { Shape }
 
@@ -13,7 +13,7 @@ test "giving Otis the near sleeve takes it from Pip, and lets his arm out of the
   tab = open_tab("/")
   expect not is_gloved(tab) and tab.is_checked("Pip in the near sleeve")
   tab.click("Otis in the near sleeve")
-  expect is_gloved(tab) and not Shape(points_of(tab, ".cloth-coat")).contains(waving)
+  expect is_gloved(tab) and not is_under_coat(tab, waving)
   expect not tab.is_checked("Pip in the near sleeve") and tab.is_checked("Pip in the far sleeve")
   tab.click("Undo")
   expect not is_gloved(tab) and tab.is_checked("Pip in the near sleeve")
@@ -22,10 +22,10 @@ test "giving Otis the near sleeve takes it from Pip, and lets his arm out of the
 
 test "restacking the list restacks the children" {
   tab = open_tab("/")
-  expect tab.texts(css(".who b")) == ["Pip", "Otis", "Maud"]
+  expect top_down(tab) == ["Pip", "Otis", "Maud"]
   tab.press_in(css(".seating li:last-child button"), "space")
   for key in ["up", "up", "space"] { tab.press(key) }
-  expect tab.texts(css(".who b")) == ["Maud", "Pip", "Otis"]
+  expect top_down(tab) == ["Maud", "Pip", "Otis"]
 
   // Maud's shoulders are now at 5 + 46 + 32 + 7 + 27 + 7 + 36, less a little for her lean of 4°.
   expect is_at(points_of(tab, ".near-arm.child-maud .arm .paint")[0], -1.49, 159.91)

@@ -1,10 +1,8 @@
-import test_tabs { BrowserTab, css, open_tab, role }
-import ../driver { go_to, open_greeting, point_at, point_at_lean, pull, waving }
+import test_tabs { css, open_tab, role }
+import ../driver { go_to, lit, open_greeting, point_at, point_at_lean, pull, waving }
 import ../rules/vector { at }
 
 with test_tabs
-
-fn lit(tab: BrowserTab) -> List<Text> { tab.texts(css(".lit text")) }
 
 test "while Hint is on, the dot nearest a lump is lit and named" {
   tab = open_tab("/")

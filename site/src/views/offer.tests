@@ -1,6 +1,6 @@
 import json
 import test_tabs { BrowserTab, css, open_tab, role, wait }
-import ../driver { earned, is_waving, open_saved, solve, speech, stamp }
+import ../driver { coat, coat_in, earned, heading, is_waving, open_saved, solve, speech, stamp }
 import ../rules/progress { Best, BestAct, Progress }
 import ../rules/routines
 
@@ -10,7 +10,7 @@ test "a whole interview, played with the pointer, ends in the best offer" {
   set_time_limit(180s)
   tab = open_tab("/")
   for scene in Scene.all {
-    expect tab.texts(css("h2")) == [scene.title] and not tab.is_visible(role(:button, "Offer"))
+    expect heading(tab) == scene.title and not tab.is_visible(role(:button, "Offer"))
     solve(tab, scene)
     tab.click("Face the banker")
     expect stamp(tab) == ["Adult ★★★"]
@@ -41,9 +41,8 @@ test "eight missing stars cost four points, and the gallery shows each scene's o
   tab = open_offer()
   expect tab.texts(css(".rate b")) == ["6.0%"] and tab.has_text(css(".total"), "13 of 21 stars.")
   expect tab.texts(css(".gallery .stars")) == ["★☆☆", "★★☆", "★★★", "★☆☆", "★★☆", "★★★", "★☆☆"]
-  coat = tab.attribute(css(".cloth-coat"), "d")
-  expect tab.attribute(css(".gallery li:nth-child(1) path:nth-child(8)"), "d") == coat
-  expect tab.attribute(css(".gallery li:nth-child(2) path:nth-child(8)"), "d") != coat
+  expect coat_in(tab, ".gallery li:nth-child(1)") == coat(tab)
+  expect coat_in(tab, ".gallery li:nth-child(2)") != coat(tab)
 }
 
 test "the offer shows the routines' stars" {

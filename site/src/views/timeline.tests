@@ -1,6 +1,7 @@
 import test_tabs { BrowserTab, css, open_tab, role, wait }
 import ../driver {
-  coat, gauge, go_to, has_fallen, on_show, open_greeting, otis_hand, pull, set_sliders, speech,
+  coat, dotted_line, gap, gauge, go_to, has_fallen, on_show, open_greeting, otis_hand, pull,
+  set_sliders, speech, top_down,
 }
 import ../rules/rehearsals { one_star, sitting, two_stars }
 import ../rules/vector { at }
@@ -10,8 +11,6 @@ with test_tabs
 fn shoulders(tab: BrowserTab) -> List<Text> {
   [tab.value("Near shoulder"), tab.value("Far shoulder")]
 }
-
-fn dotted_line(tab: BrowserTab) -> Text? { tab.attribute(css(".dotted"), "d") }
 
 test "the angles move evenly between poses, and Undo shows the pose that it changes" {
   tab = open_greeting()
@@ -49,13 +48,13 @@ test "each moment has its own gap and remark, by the limits for motion" {
   tab.click("Otis in the near sleeve")
   set_sliders(tab, one_star)
   go_to(tab, 14)
-  expect tab.texts(css(".gap b")) == ["14 cm"] and tab.count(css(".banker-doubtful")) == 1
+  expect gap(tab) == "14 cm" and tab.count(css(".banker-doubtful")) == 1
   wait(1s)
   expect speech(tab).starts_with("A little full about your hand.")
   expect tab.texts(css(".gauge li")) == ["★☆☆ ≤ 15 cm", "★★☆ ≤ 12 cm", "★★★ ≤ 9 cm"]
   expect tab.count(css(".reached")) == 1
   go_to(tab, 0)
-  expect tab.texts(css(".gap b")) == ["9 cm"] and tab.count(css(".banker-satisfied")) == 1
+  expect gap(tab) == "9 cm" and tab.count(css(".banker-satisfied")) == 1
 }
 
 test "the timeline works by pointer and by keys, and a limb can only be dragged at a pose" {
@@ -86,7 +85,7 @@ test "order and sleeves serve the whole routine, and changing them between poses
   for key in ["down", "space"] { tab.press(key) }
   for (moment, degrees) in [(0, "25"), (10, "80"), (20, "25")] {
     go_to(tab, moment)
-    expect tab.texts(css(".who b")) == ["Otis", "Pip", "Maud"]
+    expect top_down(tab) == ["Otis", "Pip", "Maud"]
     expect tab.is_checked("Otis in the near sleeve")
     tab.click(role(:tab, "Otis"))
     expect tab.value("Near shoulder") == degrees
