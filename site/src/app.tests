@@ -1,6 +1,7 @@
 import test_tabs { BrowserTab, css, open_tab, role, wait }
 import ./driver {
-  coat, coat_in, gauge, is_under_coat, otis_arm, otis_hand, points_of, pull, speech,
+  coat, coat_in, gauge, is_under_coat, open_phone, otis_arm, otis_hand, points_of, pull,
+  scroll_to_end, speech,
 }
 import ./rules/adult { Place }
 import ./rules/anatomy { could_be_called }
@@ -52,8 +53,7 @@ test "in every scene, the banker says the word for the end of his ruler that's o
 }
 
 test "on a phone the page fits, and a finger can pose the children" {
-  tab = open_tab("/")
-  tab.resize(360, 740)
+  tab = open_phone((360, 740), "The queue")
   expect not tab.overflows_horizontally(css("html"))
   before = tab.bounding_box(css(".frame"))
   tab.finger_down(css(".room"), 46.0, -136.0)
@@ -134,16 +134,14 @@ fn picture_bottom(tab: BrowserTab) -> F64 {
 
 test "on a phone the picture stays in view, with every slider and the timeline" {
   set_time_limit(120s)
-  tab = open_tab("/")
-  tab.resize(390, 844)
   title = each("The queue", "The greeting")
-  tab.click(title)
+  tab = open_phone((390, 844), title)
   expect is_in_view(tab, css(".frame")) and not tab.overflows_horizontally(css("html"))
   if title == "The greeting" { expect is_in_view(tab, "Timeline") }
 
   tab.click(role(:tab, "Maud"))
   tab.type("Far knee", "10")
-  tab.scroll_by(css("html"), 0.0, 2000.0)
+  scroll_to_end(tab)
   least = if title == "The greeting" { 410.0 } else { 440.0 }
   expect is_in_view(tab, css(".frame")) and tab.bounding_box(css(".frame")).height > least
   for target in [role(:tab, "Maud"), "Lean", "Far knee"] {

@@ -1,6 +1,9 @@
 // What Climb back up and leaving take back in a routine, and what they keep.
 import test_tabs { BrowserTab, role, wait }
-import ./driver { gap, gauge, go_to, has_fallen, on_show, open_greeting, set_sliders, top_down }
+import ./driver {
+  fall_and_climb_back, gap, gauge, go_to, has_fallen, leave_and_return, move_row, on_show,
+  open_greeting, set_sliders, top_down,
+}
 import ./rules/moments { Cue }
 
 with test_tabs
@@ -12,17 +15,6 @@ fn set_bow(tab: BrowserTab, cue: Cue) {
   ])
 }
 
-fn climb_back(tab: BrowserTab) {
-  wait(2s)
-  expect has_fallen(tab)
-  tab.click("Climb back up")
-}
-
-fn leave_and_return(tab: BrowserTab) {
-  tab.click("The queue")
-  tab.click("The greeting")
-}
-
 // Putting Otis on top topples two poses. This steadies the one at moment 10, and shows the other.
 fn rescue_one_of_two() -> BrowserTab {
   tab = open_greeting()
@@ -30,8 +22,7 @@ fn rescue_one_of_two() -> BrowserTab {
   set_bow(tab, :middle)
   expect gap(tab) == "49 cm"
   tab.click(role(:tab, "The stack"))
-  tab.press_in("Move Otis", "space")
-  for key in ["up", "space"] { tab.press(key) }
+  move_row(tab, :otis, up_by: 1)
   expect gauge(tab) == ["Off balance!"]
   tab.click("Otis in the near sleeve")
   tab.click(role(:tab, "Otis"))
@@ -53,7 +44,7 @@ test "climbing back up keeps the rescue of another pose, and Undo takes back the
   set_time_limit(120s)
   tab = rescue_one_of_two()
   for _ in 0..2 {
-    climb_back(tab)
+    fall_and_climb_back(tab)
     expect on_show(tab) == 20 and not has_fallen(tab) and gauge(tab) != ["Off balance!"]
     expect_rescue_kept(tab)
     tab.click("Undo")
@@ -75,7 +66,7 @@ test "a sleeve that's changed while off balance outlasts the fall" {
   set_sliders(tab, [(:middle, :bottom, :lean, 3), (:middle, :bottom, :lean, -45)])
   tab.click(role(:tab, "The stack"))
   tab.click("Otis in the near sleeve")
-  climb_back(tab)
+  fall_and_climb_back(tab)
   expect tab.is_checked("Otis in the near sleeve")
   tab.click(role(:tab, "Maud"))
   expect tab.value("Lean") == "3"
@@ -86,7 +77,7 @@ test "a sleeve that's changed while off balance outlasts the fall" {
 test "Undo brings back a joint that was bent while off balance, on the pose that fell" {
   tab = open_greeting()
   set_sliders(tab, [(:middle, :bottom, :lean, -45), (:middle, :bottom, :near_elbow, 60)])
-  climb_back(tab)
+  fall_and_climb_back(tab)
   expect tab.value("Lean") == "0" and tab.value("Near elbow") == "30"
   tab.press("ctrl+z")
   expect tab.value("Lean") == "-45" and tab.value("Near elbow") == "60"

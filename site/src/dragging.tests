@@ -1,7 +1,7 @@
 import test_tabs { BrowserTab, css, open_tab, role, wait }
 import ./driver {
-  coat, has_fallen, is_waving, lit, mark_count, on_lean, otis_arm, otis_hand, point_at,
-  point_at_lean, pull, speech, stamp, waving,
+  coat, has_fallen, is_waving, lit, mark_count, on_lean, open_phone, otis_arm, otis_hand, point_at,
+  point_at_lean, pull, scroll_page, scroll_to_end, speech, stamp, waving,
 }
 import ./rules/helpers { is_at }
 import ./rules/vector { Vector, at }
@@ -107,25 +107,23 @@ test "a touch on a slider that's interrupted is put back" {
   expect tab.value("Lean") == "0" and tab.is_disabled("Undo")
 }
 
-fn open_on_phone(title: Str) -> BrowserTab {
-  tab = open_tab("/")
-  tab.resize(390, 800)
-  tab.click(title)
+fn open_mauds_sliders(title: Str) -> BrowserTab {
+  tab = open_phone((390, 800), title)
   tab.click(role(:tab, "Maud"))
   tab
 }
 
 // Leaves every slider in view, with a little of the page still to scroll.
 fn scroll_to_sliders(tab: BrowserTab) {
-  tab.scroll_by(css("html"), 0.0, 2000.0)
-  tab.scroll_by(css("html"), 0.0, -15.0)
+  scroll_to_end(tab)
+  scroll_page(tab, -15.0)
 }
 
 fn page_top(tab: BrowserTab) -> F64 { tab.bounding_box(css("html")).y }
 
 test "a swipe up from a slider scrolls the page and bends nobody, and a sideways drag sets it" {
   set_time_limit(120s)
-  tab = open_on_phone("The queue")
+  tab = open_mauds_sliders("The queue")
   scroll_to_sliders(tab)
   (top, spot) = (page_top(tab), on_lean(tab, 68.0))
   tab.finger_down("Lean", spot.x, spot.y)
@@ -148,7 +146,7 @@ const swipes = [at(0.0, -64.0), at(0.0, 64.0), at(-24.0, -64.0), at(-64.0, -64.0
 
 test "a swipe that scrolls changes nothing, whichever slider it starts on and way it goes" {
   set_time_limit(180s)
-  tab = open_on_phone(each("The queue", "The greeting"))
+  tab = open_mauds_sliders(each("The queue", "The greeting"))
   tab.set_reduced_motion(true)
   tab.click("Face the banker")
   seen = (coat(tab), stamp(tab), speech(tab), mark_count(tab))
@@ -172,7 +170,7 @@ type Ending = lifted | interrupted
 
 test "a tap or a drag is one step if the finger is lifted, and none if it's interrupted" {
   set_time_limit(180s)
-  tab = open_on_phone("The queue")
+  tab = open_mauds_sliders("The queue")
   scroll_to_sliders(tab)
   before = coat(tab)
 
@@ -202,7 +200,7 @@ test "a tap or a drag is one step if the finger is lifted, and none if it's inte
 }
 
 test "of two fingers on two sliders, only one that's lifted leaves its move" {
-  tab = open_on_phone("The queue")
+  tab = open_mauds_sliders("The queue")
   scroll_to_sliders(tab)
   tab.finger_down("Near elbow", 120.0, 10.0)
   tab.finger_move("Near elbow", 80.0, 10.0)
@@ -216,7 +214,7 @@ test "of two fingers on two sliders, only one that's lifted leaves its move" {
 }
 
 test "a finger that lands beside the thumb and drags back to it changes nothing" {
-  tab = open_on_phone("The queue")
+  tab = open_mauds_sliders("The queue")
   scroll_to_sliders(tab)
   thumb = on_lean(tab, 0.0)
   tab.finger_down("Lean", thumb.x + 16.0, thumb.y)

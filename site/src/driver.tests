@@ -1,5 +1,6 @@
 // Steps and questions that the page tests share.
-import test_tabs { BrowserTab, css, open_blank_tab, open_tab, role }
+import test_tabs { BrowserTab, css, open_blank_tab, open_tab, role, wait }
+import ./rules/children { Child }
 import ./rules/handles { Handle }
 import ./rules/rehearsals { Setting }
 import ./rules/scenes { Scene }
@@ -51,6 +52,19 @@ pub fn otis_hand(tab: BrowserTab) -> Vector { otis_arm(tab)[2] }
 
 pub fn is_waving(tab: BrowserTab) -> Bool { otis_hand(tab).distance_to(waving) < 0.01 }
 
+// Picks up a child's row and moves it by the keys, without putting it down.
+pub fn lift_row(tab: BrowserTab, child: Child, up_by: Int = 0) {
+  tab.press_in("Move {child.title}", "space")
+  for _ in 0..up_by.abs() {
+    tab.press(if up_by > 0 { "up" } else { "down" })
+  }
+}
+
+pub fn move_row(tab: BrowserTab, child: Child, up_by: Int) {
+  lift_row(tab, child, up_by: up_by)
+  tab.press("space")
+}
+
 // Makes the moves that win a scene, from its opening pose, with the pointer and the controls.
 pub fn solve(tab: BrowserTab, scene: Scene) {
   var stack = scene.opening()
@@ -59,11 +73,7 @@ pub fn solve(tab: BrowserTab, scene: Scene) {
       :pull(tier, part, x, y) =>
         pull(tab, Handle { tier, part }.position(Skeleton(stack)), at(x, y))
       :sleeve(side, child) => tab.click("{child.title} in the {side.name} sleeve")
-      :seat(child, tier) => {
-        tab.press_in(css(".seating li:has(.child-{child.name}) button"), "space")
-        for _ in Int(stack.tier_of(child))..Int(tier) { tab.press("up") }
-        tab.press("space")
-      }
+      :seat(child, tier) => move_row(tab, child, up_by: Int(tier) - Int(stack.tier_of(child)))
     }
 
     stack = move.made_on(stack)
@@ -74,6 +84,34 @@ pub fn open_greeting() -> BrowserTab {
   tab = open_tab("/")
   tab.click("The greeting")
   tab
+}
+
+// The window's width and height.
+pub type Phone = (Int, Int)
+
+// A finger works either way, but the tabs and buttons are taller on a touch screen.
+pub fn open_phone(phone: Phone, title: Str, is_touch_screen: Bool = false) -> BrowserTab {
+  tab = open_blank_tab()
+  if is_touch_screen { tab.add_touch_screen() }
+  tab.visit("/")
+  tab.resize(phone.0, phone.1)
+  tab.click(title)
+  tab
+}
+
+pub fn scroll_page(tab: BrowserTab, down_by: F64) { tab.scroll_by(css("html"), 0.0, down_by) }
+pub fn scroll_to_end(tab: BrowserTab) { scroll_page(tab, 2000.0) }
+
+pub fn leave_and_return(tab: BrowserTab, by_way_of: Str = "The queue") {
+  title = heading(tab)
+  tab.click(by_way_of)
+  tab.click(title)
+}
+
+pub fn fall_and_climb_back(tab: BrowserTab) {
+  wait(2s)
+  expect has_fallen(tab)
+  tab.click("Climb back up")
 }
 
 pub fn go_to(tab: BrowserTab, moment: Int) { tab.type("Timeline", "{moment}") }

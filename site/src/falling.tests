@@ -1,7 +1,7 @@
 import test_tabs { BrowserTab, css, open_tab, role, wait }
 import ./driver {
-  coat, earned, gap, gauge, has_fallen, is_waving, on_lean, point_at, point_at_lean, points_of,
-  pull, solve, speech, stamp, top_down,
+  coat, earned, fall_and_climb_back, gap, gauge, has_fallen, is_waving, lift_row, on_lean,
+  open_greeting, point_at, point_at_lean, points_of, pull, solve, speech, stamp, top_down,
 }
 import ./rules/helpers { is_at }
 import ./rules/vector { at }
@@ -128,8 +128,7 @@ test "nobody falls while a child's row is dragged" {
 test "nobody falls while a child's row is moved by the keys" {
   tab = open_tab("/")
   pull(tab, mauds_head, far_forward)
-  tab.press_in("Move Pip", "space")
-  tab.press("down")
+  lift_row(tab, :pip, up_by: -1)
   expect_no_fall(tab)
   tab.press("space")
   expect top_down(tab) == ["Otis", "Pip", "Maud"]
@@ -140,7 +139,7 @@ test "however a row is picked up, nobody falls until it's put down or left, and 
   set_time_limit(120s)
   tab = open_tab("/")
   pull(tab, mauds_head, far_forward)
-  each(tab.press_in("Move Pip", "space"), tab.click("Move Pip"), tab.tap("Move Pip"))
+  each(lift_row(tab, :pip), tab.click("Move Pip"), tab.tap("Move Pip"))
   expect_no_fall(tab)
   each(tab.press("space"), tab.press("escape"), tab.click(role(:tab, "Otis")), tab.click(css("h2")))
   expect_fall_on_time(tab)
@@ -176,8 +175,7 @@ test "children who fall off the chair climb back onto it" {
   seated = coat(tab)
   tab.click(role(:tab, "Otis"))
   tab.type("Lean", "80")
-  wait(2s)
-  tab.click("Climb back up")
+  fall_and_climb_back(tab)
   expect coat(tab) == seated
 }
 
@@ -234,8 +232,7 @@ test "a tumble moves the focus from a slider to Climb back up, every time" {
 
 test "a tumble moves the focus from the timeline or a row too, but not from another button" {
   set_time_limit(120s)
-  tab = open_tab("/")
-  tab.click("The greeting")
+  tab = open_greeting()
   pull(tab, mauds_head, far_forward)
   target = each("Timeline", "Move Pip", "Hint")
   tab.focus(target)

@@ -1,7 +1,7 @@
 import json
-import test_tabs { css, open_blank_tab, open_tab, wait }
+import test_tabs { css, open_tab, wait }
 import ./driver {
-  coat, coat_in, dotted_line, gap, heading, is_waving, points_of, progress_key, pull, solve, speech,
+  coat, coat_in, dotted_line, gap, heading, is_waving, open_saved, points_of, pull, solve, speech,
   stamp, waving,
 }
 import ./rules/progress { Progress }
@@ -84,9 +84,7 @@ test "every scene draws a pose's own garments, whatever was drawn before" {
   striding = solved(:exit)
   var saved = Progress {}
   for scene in Scene.all { saved.record(scene, Best { stars: 1, stack: striding }) }
-  tab = open_blank_tab()
-  tab.store(:local, progress_key, json.encode(saved))
-  tab.visit("/")
+  tab = open_saved(json.encode(saved))
   worn = disguise.dress(striding)
   for scene in Scene.all {
     tab.click(scene.title)

@@ -1,7 +1,7 @@
 import test_tabs { BrowserTab, css, open_tab, role, wait }
 import ./driver {
-  coat, dotted_line, gap, gauge, go_to, has_fallen, mark_count, named_places, on_show,
-  open_greeting, set_sliders, speech, stamp,
+  coat, dotted_line, gap, gauge, go_to, has_fallen, leave_and_return, mark_count, named_places,
+  on_show, open_greeting, set_sliders, speech, stamp,
 }
 import ./rules/rehearsals { one_star, sitting, two_stars }
 
@@ -91,12 +91,7 @@ test "a tumble on one of the three poses keeps it too" {
   set_sliders(tab, [(:start, :bottom, :lean, -45)])
   tab.click("Face the banker")
   expect has_fallen(tab) and on_show(tab) == 0 and marks(tab) == "↓"
-  if each(true, false) {
-    tab.click("Climb back up")
-  } else {
-    tab.click("The queue")
-    tab.click("The greeting")
-  }
+  if each(true, false) { tab.click("Climb back up") } else { leave_and_return(tab) }
 
   expect tab.value("Lean") == "-45" and gauge(tab) == ["Off balance!"]
 }
@@ -145,8 +140,7 @@ test "each moment is performed exactly as it's rehearsed, even at one frame a se
   tab.set_frame_rate(1)
 
   // Opening it again has him begin a remark at moment 0.
-  tab.click("The queue")
-  tab.click("The greeting")
+  leave_and_return(tab)
   tab.click("Face the banker")
   wait(100ms)
   var performed = List<(List<Text?>, Text)>()

@@ -1,5 +1,5 @@
 import json
-import test_tabs { css, open_blank_tab, open_tab, role, wait }
+import test_tabs { css, open_tab, role, wait }
 import ./driver {
   coat, earned, gap, go_to, heading, is_waving, named_places, on_show, open_greeting, open_saved,
   progress_key, pull, set_sliders, solve, stamp, top_down,
@@ -50,9 +50,7 @@ test "two tabs keep each other's stars" {
 test "a save that can't be read, or whose pose can't stand, gives way to the opening pose" {
   var toppling = Progress {}
   toppling.record(:queue, Best { stars: 1, stack: Stack(bottom: Pose(lean: 70)) })
-  tab = open_blank_tab()
-  tab.store(:local, progress_key, each("nonsense", json.encode(toppling)))
-  tab.visit("/")
+  tab = open_saved(each("nonsense", json.encode(toppling)))
   tab.click("The queue")
   wait(3s)
   expect is_waving(tab)

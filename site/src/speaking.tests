@@ -1,6 +1,7 @@
 import test_tabs { BrowserTab, css, open_tab, role, wait }
 import ./driver {
-  gap, go_to, has_fallen, named_places, on_show, open_greeting, set_sliders, speech, stamp,
+  gap, go_to, has_fallen, leave_and_return, named_places, on_show, open_greeting, set_sliders,
+  speech, stamp,
 }
 import ./rules/rehearsals { sitting }
 
@@ -246,8 +247,7 @@ test "a performance's tumble cuts a remark short, and getting up doesn't wait fo
   set_time_limit(120s)
   tab = open_greeting()
   set_sliders(tab, sitting)
-  tab.click("The queue")
-  tab.click("The greeting")
+  leave_and_return(tab)
   opening = speech(tab)
   tab.click("Face the banker")
   wait(500ms)

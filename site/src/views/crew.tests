@@ -1,5 +1,5 @@
 import test_tabs { BrowserTab, css, open_tab, role }
-import ../driver { is_under_coat, is_waving, otis_hand, points_of, top_down, waving }
+import ../driver { is_under_coat, is_waving, move_row, otis_hand, points_of, top_down, waving }
 import ../rules/helpers { is_at }
 import ../rules/shape { Shape }
 
@@ -23,8 +23,7 @@ test "giving Otis the near sleeve takes it from Pip, and lets his arm out of the
 test "restacking the list restacks the children" {
   tab = open_tab("/")
   expect top_down(tab) == ["Pip", "Otis", "Maud"]
-  tab.press_in(css(".seating li:last-child button"), "space")
-  for key in ["up", "up", "space"] { tab.press(key) }
+  move_row(tab, :maud, up_by: 2)
   expect top_down(tab) == ["Maud", "Pip", "Otis"]
 
   // Maud's shoulders are now at 5 + 46 + 32 + 7 + 27 + 7 + 36, less a little for her lean of 4°.

@@ -1,5 +1,5 @@
 import test_tabs { css, open_tab, role }
-import ../driver { go_to, lit, open_greeting, point_at, point_at_lean, pull, waving }
+import ../driver { go_to, lift_row, lit, open_greeting, point_at, point_at_lean, pull, waving }
 import ../rules/vector { at }
 
 with test_tabs
@@ -18,7 +18,7 @@ test "the hint's dot gives way to whatever is hovered or held" {
   tab = open_tab("/")
   point_at(tab, at(-34.0, 74.0))
   expect lit(tab) == ["Maud’s far hand"]
-  tab.press_in("Move Pip", "space")
+  lift_row(tab, :pip)
   tab.hover(css("h1"))
   expect lit(tab).is_empty()
   tab.click(role(:tab, "Pip"))

@@ -1,21 +1,13 @@
 // The layout on an upright phone.
-import test_tabs { BrowserTab, css, open_blank_tab, role, wait }
-import ../driver { speech, stamp }
+import test_tabs { BrowserTab, css, role, wait }
+import ../driver { Phone, go_to, open_phone, scroll_page, scroll_to_end, speech, stamp }
 
 with test_tabs
 
-// The window's width and height.
-type Phone = (Int, Int)
-
-// The tabs and buttons are taller on a touch screen.
 fn open_at_sliders(phone: Phone, title: Str) -> BrowserTab {
-  tab = open_blank_tab()
-  tab.add_touch_screen()
-  tab.visit("/")
-  tab.resize(phone.0, phone.1)
-  tab.click(title)
+  tab = open_phone(phone, title, is_touch_screen: true)
   tab.click(role(:tab, "Maud"))
-  tab.scroll_by(css("html"), 0.0, 2000.0)
+  scroll_to_end(tab)
   tab
 }
 
@@ -58,8 +50,8 @@ test "on any upright phone, all that he says can be read, and the picture keeps 
 
   // Each change moves the worst place. At moment 11 he has one of his longest remarks.
   for (moment, degrees) in [(11, "-10"), (13, "10")] {
-    if is_routine { tab.type("Timeline", "{moment}") } else { tab.type("Lean", degrees) }
-    tab.scroll_by(css("html"), 0.0, 2000.0)
+    if is_routine { go_to(tab, moment) } else { tab.type("Lean", degrees) }
+    scroll_to_end(tab)
     expect speech(tab) == "…" and tab.bounding_box(css(".frame")) == picture
     wait(1s)
     expect speech(tab) != "…" and tab.bounding_box(css(".frame")) == picture
@@ -68,7 +60,7 @@ test "on any upright phone, all that he says can be read, and the picture keeps 
   }
 
   for _ in 0..3 {
-    tab.scroll_by(css("html"), 0.0, -70.0)
+    scroll_page(tab, -70.0)
     expect_stacked(tab, phone, pinned)
   }
 }

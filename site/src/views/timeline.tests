@@ -1,7 +1,7 @@
 import test_tabs { BrowserTab, css, open_tab, role, wait }
 import ../driver {
-  coat, dotted_line, gap, gauge, go_to, has_fallen, on_show, open_greeting, otis_hand, pull,
-  set_sliders, speech, top_down,
+  coat, dotted_line, fall_and_climb_back, gap, gauge, go_to, has_fallen, leave_and_return, move_row,
+  on_show, open_greeting, otis_hand, pull, set_sliders, speech, top_down,
 }
 import ../rules/rehearsals { one_star, sitting, two_stars }
 import ../rules/vector { at }
@@ -81,8 +81,7 @@ test "order and sleeves serve the whole routine, and changing them between poses
   go_to(tab, 7)
   tab.click(role(:tab, "The stack"))
   tab.click("Otis in the near sleeve")
-  tab.press_in("Move Pip", "space")
-  for key in ["down", "space"] { tab.press(key) }
+  move_row(tab, :pip, up_by: -1)
   for (moment, degrees) in [(0, "25"), (10, "80"), (20, "25")] {
     go_to(tab, moment)
     expect top_down(tab) == ["Otis", "Pip", "Maud"]
@@ -103,8 +102,7 @@ test "Start over resets all three poses as one step, and leaving keeps them" {
   go_to(tab, 0)
   tab.click("Undo")
   expect on_show(tab) == 10
-  tab.click("The signature")
-  tab.click("The greeting")
+  leave_and_return(tab, by_way_of: "The signature")
   expect on_show(tab) == 0 and tab.is_disabled("Undo")
   go_to(tab, 15)
   expect tab.value("Near shoulder") == "40"
@@ -120,8 +118,7 @@ test "between poses the gauge can say that they're off balance, but nobody falls
     and tab.count(css(".teetering")) == 0
 
   // Nor does leaving from there take anything back.
-  tab.click("The queue")
-  tab.click("The greeting")
+  leave_and_return(tab)
   go_to(tab, 10)
   expect tab.value("Near hip") == "90" and tab.value("Far hip") == "90"
 }
@@ -149,8 +146,7 @@ test "a pose that was left off balance costs no work on the others" {
   tab.click("Undo")
   expect on_show(tab) == 0 and tab.value("Near elbow") == "60"
   go_to(tab, 10)
-  wait(2s)
-  tab.click("Climb back up")
+  fall_and_climb_back(tab)
   expect on_show(tab) == 10 and tab.value("Lean") == "3" and gauge(tab) == ["Steady"]
   go_to(tab, 0)
   expect tab.value("Near elbow") == "60"
@@ -159,11 +155,9 @@ test "a pose that was left off balance costs no work on the others" {
 test "with no earlier pose to go back to, the children climb into the opening one" {
   tab = open_greeting()
   set_sliders(tab, [(:middle, :bottom, :lean, -45), (:start, :bottom, :near_elbow, 60)])
-  tab.click("The queue")
-  tab.click("The greeting")
+  leave_and_return(tab)
   go_to(tab, 10)
-  wait(2s)
-  tab.click("Climb back up")
+  fall_and_climb_back(tab)
   expect tab.value("Lean") == "0" and gauge(tab) == ["Steady"]
 }
 
