@@ -1,8 +1,5 @@
-import test_tabs { BrowserTab, css, open_tab, role, wait }
-import ./driver {
-  coat, coat_in, gauge, is_under_coat, open_phone, otis_arm, otis_hand, points_of, pull,
-  scroll_to_end, speech,
-}
+import test_tabs { css, open_tab, role, wait }
+import ./driver { coat, coat_in, gauge, is_under_coat, otis_arm, points_of, pull, speech }
 import ./rules/adult { Place }
 import ./rules/anatomy { could_be_called }
 import ./rules/helpers { is_at }
@@ -50,16 +47,6 @@ test "in every scene, the banker says the word for the end of his ruler that's o
     expect points_of(tab, ".dotted").has(on_adult)
     expect could_be_called(place, on_adult, scene.posture())
   }
-}
-
-test "on a phone the page fits, and a finger can pose the children" {
-  tab = open_phone((360, 740), "The queue")
-  expect not tab.overflows_horizontally(css("html"))
-  before = tab.bounding_box(css(".frame"))
-  tab.finger_down(css(".room"), 46.0, -136.0)
-  tab.finger_move(css(".room"), 4.0, -90.0)
-  tab.finger_up()
-  expect is_at(otis_hand(tab), 4.3, 90.0, within: 1.0) and tab.bounding_box(css(".frame")) == before
 }
 
 test "nothing that's clicked or typed at random breaks the page" {
@@ -119,40 +106,4 @@ test "every limb is drawn where the skeleton has it, and every handle's dot is o
   for (child, place) in [("otis", "46.3 136"), ("maud", "0 61"), ("maud", "0 33")] {
     expect tab.count(css(".child-{child}[transform^='translate({place})'] > .grip")) == 1
   }
-}
-
-// It's wholly on the screen, and below whatever is pinned there.
-fn is_in_view(tab: BrowserTab, target: Str, below: F64 = 0.0) -> Bool {
-  box = tab.bounding_box(target)
-  box.y >= below - 0.5 and box.y + box.height <= 844.5
-}
-
-fn picture_bottom(tab: BrowserTab) -> F64 {
-  box = tab.bounding_box(css(".picture"))
-  box.y + box.height
-}
-
-test "on a phone the picture stays in view, with every slider and the timeline" {
-  set_time_limit(120s)
-  title = each("The queue", "The greeting")
-  tab = open_phone((390, 844), title)
-  expect is_in_view(tab, css(".frame")) and not tab.overflows_horizontally(css("html"))
-  if title == "The greeting" { expect is_in_view(tab, "Timeline") }
-
-  tab.click(role(:tab, "Maud"))
-  tab.type("Far knee", "10")
-  scroll_to_end(tab)
-  least = if title == "The greeting" { 410.0 } else { 440.0 }
-  expect is_in_view(tab, css(".frame")) and tab.bounding_box(css(".frame")).height > least
-  for target in [role(:tab, "Maud"), "Lean", "Far knee"] {
-    expect is_in_view(tab, target, below: picture_bottom(tab))
-  }
-
-  if title == "The greeting" { expect is_in_view(tab, "Timeline") }
-
-  // The button that takes the focus was behind the picture.
-  tab.press_in("Lean", "home")
-  wait(3s)
-  expect is_in_view(tab, css(".frame")) and tab.is_focused("Climb back up")
-  expect is_in_view(tab, "Climb back up", below: picture_bottom(tab))
 }

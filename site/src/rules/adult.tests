@@ -1,15 +1,23 @@
 import ./anatomy { could_be_called }
+import ./routines { Routine }
 import ./scenes { Scene }
 import ./silhouette { Silhouette }
 
-test "in every scene, each dot of the adult's outline has a name that fits it" {
-  posture = each(Scene.all).posture()
+fn expect_fitting_names(posture: Posture) {
   adult = Adult(posture)
   named = Silhouette(adult.outfit).edge.map(each => {
     (adult.place_at(each.garment, each.dot.point()), each.dot.point())
   })
 
   expect named.filter(((place, point)) => not could_be_called(place, point, posture)) == []
+}
+
+test "in every scene, each dot of the adult's outline has a name that fits it" {
+  expect_fitting_names(each(Scene.all).posture())
+}
+
+test "at every moment, each dot of the adult's outline has a name that fits it" {
+  expect_fitting_names(each(Routine.all).posture(each(0..=20)))
 }
 
 // The coat's outline starts at its highest point, and runs down the back and up the front.

@@ -1,7 +1,4 @@
-import ./adult { Adult }
-import ./anatomy { could_be_called }
 import ./balance { Balance }
-import ./silhouette { Silhouette }
 import ./skeleton { Skeleton }
 import ./stack { Stack }
 
@@ -26,16 +23,6 @@ test "halfway from the oath to the pen, each of the adult's angles is halfway" {
     near_leg: (3, 0),
     far_leg: (-14, -30),
   }
-}
-
-test "at every moment, each dot of the adult's outline has a name that fits it" {
-  posture = each(Routine.all).posture(each(0..=20))
-  adult = Adult(posture)
-  named = Silhouette(adult.outfit).edge.map(each => {
-    (adult.place_at(each.garment, each.dot.point()), each.dot.point())
-  })
-
-  expect named.filter(((place, point)) => not could_be_called(place, point, posture)) == []
 }
 
 // Children who fall in rehearsal may have nothing else to climb back into.

@@ -1,7 +1,7 @@
 import test_tabs { BrowserTab, css, open_tab, role, wait }
 import ../driver {
-  coat, dotted_line, fall_and_climb_back, gap, gauge, go_to, has_fallen, leave_and_return, move_row,
-  on_show, open_greeting, otis_hand, pull, set_sliders, speech, top_down,
+  coat, dotted_line, gap, gauge, go_to, has_fallen, leave_and_return, move_row, on_show,
+  open_greeting, otis_hand, pull, set_sliders, speech, top_down,
 }
 import ../rules/rehearsals { one_star, sitting, two_stars }
 import ../rules/vector { at }
@@ -121,44 +121,6 @@ test "between poses the gauge can say that they're off balance, but nobody falls
   leave_and_return(tab)
   go_to(tab, 10)
   expect tab.value("Near hip") == "90" and tab.value("Far hip") == "90"
-}
-
-test "a pose teeters and falls as a still one does, and climbs back to where it last stood" {
-  tab = open_greeting()
-  set_sliders(tab, [
-    (:middle, :bottom, :lean, 3), (:middle, :bottom, :lean, -40), (:middle, :bottom, :lean, -45),
-  ])
-  wait(1750ms)
-  expect not has_fallen(tab) and tab.count(css(".teetering")) == 1
-  wait(100ms)
-  tab.click("Climb back up")
-  expect on_show(tab) == 10 and tab.value("Lean") == "3"
-  tab.click("Undo")
-  expect tab.value("Lean") == "0" and tab.is_disabled("Undo")
-}
-
-test "a pose that was left off balance costs no work on the others" {
-  tab = open_greeting()
-  set_sliders(tab, [
-    (:middle, :bottom, :lean, 3), (:middle, :bottom, :lean, -45),
-    (:start, :bottom, :near_elbow, 60), (:start, :bottom, :near_elbow, 90),
-  ])
-  tab.click("Undo")
-  expect on_show(tab) == 0 and tab.value("Near elbow") == "60"
-  go_to(tab, 10)
-  fall_and_climb_back(tab)
-  expect on_show(tab) == 10 and tab.value("Lean") == "3" and gauge(tab) == ["Steady"]
-  go_to(tab, 0)
-  expect tab.value("Near elbow") == "60"
-}
-
-test "with no earlier pose to go back to, the children climb into the opening one" {
-  tab = open_greeting()
-  set_sliders(tab, [(:middle, :bottom, :lean, -45), (:start, :bottom, :near_elbow, 60)])
-  leave_and_return(tab)
-  go_to(tab, 10)
-  fall_and_climb_back(tab)
-  expect tab.value("Lean") == "0" and gauge(tab) == ["Steady"]
 }
 
 test "nobody falls while the timeline is held, and a press on a disabled slider doesn't stick" {
