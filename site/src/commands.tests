@@ -119,6 +119,22 @@ test "leaving takes back a move that has just toppled the pose on show, before o
   expect tab.value("Lean") == "36" and gap(tab) == "5 cm"
 }
 
+test "after a second nudge of the same joint, getting up takes back both, and leaving neither" {
+  set_time_limit(120s)
+  tab = overdo_the_bow()
+  tab.type("Lean", "49")
+  wait(2s)
+  expect has_fallen(tab)
+  if each(true, false) {
+    tab.click("Climb back up")
+    expect tab.value("Lean") == "36" and gap(tab) == "5 cm"
+  } else {
+    leave_and_return(tab)
+    go_to(tab, 20)
+    expect tab.value("Lean") == "49" and gap(tab) == "12 cm" and gauge(tab) == ["Off balance!"]
+  }
+}
+
 test "a pose teeters and falls as a still one does, and climbs back to where it last stood" {
   tab = open_greeting()
   set_sliders(tab, [

@@ -1,7 +1,7 @@
 import test_tabs { BrowserTab, css, open_tab, role, wait }
 import ./driver {
-  coat, has_fallen, is_waving, lit, mark_count, on_lean, open_phone, otis_arm, otis_hand, point_at,
-  point_at_lean, pull, scroll_page, scroll_to_end, speech, stamp, waving,
+  coat, has_fallen, is_waving, lean_and_hips, lit, mark_count, on_lean, open_phone, otis_arm,
+  otis_hand, point_at, point_at_lean, pull, scroll_page, scroll_to_end, speech, stamp, waving,
 }
 import ./rules/helpers { is_at }
 import ./rules/vector { Vector, at }
@@ -93,7 +93,7 @@ test "Lean can be dragged past the hips' limit and back, and the legs come back 
   tab.pointer_down()
   for degrees in [-80.0, 0.0] { point_at_lean(tab, degrees) }
   tab.pointer_up()
-  expect ["Lean", "Near hip", "Far hip"].map(slider => tab.value(slider)) == ["0", "0", "0"]
+  expect lean_and_hips(tab) == ["0", "0", "0"]
 }
 
 test "a touch on a slider that's interrupted is put back" {
@@ -318,4 +318,27 @@ test "a slider that's been let go keeps its move, though another finger still re
   moved = tab.value("Lean")
   tab.press("escape")
   expect moved != "0" and tab.value("Lean") == moved and tab.is_enabled("Undo")
+}
+
+test "a finger on a slider wins over one in the picture, whichever began first" {
+  set_time_limit(120s)
+  tab = open_tab("/")
+  tab.click(role(:tab, "Maud"))
+  before = coat(tab)
+  for finger in each([1, 2], [2, 1]) {
+    if finger == 1 {
+      tab.finger_down("Near elbow", 120.0, 10.0, finger: finger)
+      tab.finger_move("Near elbow", 80.0, 10.0, finger: finger)
+    } else {
+      tab.finger_down(css(".room"), waving.x, -waving.y, finger: finger)
+      tab.finger_move(css(".room"), tucked.x, -tucked.y, finger: finger)
+    }
+  }
+
+  for finger in each([1, 2], [2, 1]) { tab.finger_up(finger: finger) }
+  expect tab.value("Near elbow") != "30"
+  tab.click(role(:tab, "Otis"))
+  expect tab.value("Near shoulder") == "75" and tab.value("Near elbow") == "30"
+  tab.click("Undo")
+  expect coat(tab) == before and tab.is_disabled("Undo")
 }

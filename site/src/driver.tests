@@ -41,6 +41,10 @@ pub fn point_at_lean(tab: BrowserTab, degrees: F64) {
   tab.point_at("Lean", spot.x, spot.y)
 }
 
+pub fn lean_and_hips(tab: BrowserTab) -> List<Text> {
+  ["Lean", "Near hip", "Far hip"].map(slider => tab.value(slider))
+}
+
 // Where Otis's near hand starts, and where it's drawn now.
 pub const waving = at(46.3, 136.0)
 

@@ -1,8 +1,8 @@
 import json
-import test_tabs { css, open_tab, wait }
+import test_tabs { css, open_tab, role, wait }
 import ./driver {
-  coat, coat_in, dotted_line, gap, heading, is_waving, open_saved, points_of, pull, solve, speech,
-  stamp, waving,
+  coat, coat_in, dotted_line, gap, gauge, heading, is_waving, lean_and_hips, open_saved, points_of,
+  pull, solve, speech, stamp, waving,
 }
 import ./rules/progress { Progress }
 import ./rules/solutions { solved }
@@ -32,6 +32,21 @@ test "the gauge, the stamp and the remark agree about a pose that only just pass
   tab.click("Face the banker")
   expect stamp(tab) == ["Adult ★☆☆"]
   expect speech(tab).starts_with("A little full about your stomach.")
+}
+
+test "the two moves that README.md gives take the queue from 28 cm to 9, for two stars" {
+  tab = open_tab("/")
+  expect gap(tab) == "28 cm"
+  for (child, slider) in [("Otis", "Near shoulder"), ("Maud", "Far shoulder")] {
+    tab.click(role(:tab, child))
+    tab.type(slider, "-15")
+  }
+
+  expect gap(tab) == "9 cm"
+  tab.click("Face the banker")
+  expect stamp(tab) == ["Adult ★★☆"]
+  tab.click("Next scene")
+  expect heading(tab) == "The handshake"
 }
 
 test "a change after the verdict takes the stamp away" {
@@ -116,4 +131,38 @@ test "the first scene's hint shows until it's passed, and the others wait to be 
   expect tab.has_text(css(".whisper"), "Give Otis the near sleeve")
   tab.click("The queue")
   expect tab.count(css(".whisper")) == 0
+}
+
+test "the key presses that topple the stack undo as one step, and those before them singly" {
+  set_time_limit(120s)
+  tab = open_tab("/")
+  tab.click(role(:tab, "Maud"))
+  tab.focus("Lean")
+  for _ in 0..50 { tab.press("right") }
+  expect tab.value("Lean") == "50" and gauge(tab) == ["Off balance!"]
+  tab.press("ctrl+z")
+  expect tab.value("Lean") == "35" and gauge(tab) == ["Wobbling"]
+  tab.press("ctrl+z")
+  expect tab.value("Lean") == "34"
+}
+
+test "legs that swung with the lean stay swung after a separate change, and one Undo mends both" {
+  tab = open_tab("/")
+  tab.click(role(:tab, "Maud"))
+  tab.type("Lean", "-80")
+  expect lean_and_hips(tab) == ["-80", "-45", "-45"]
+  tab.type("Lean", "0")
+  expect lean_and_hips(tab) == ["0", "35", "35"] and gauge(tab) == ["Off balance!"]
+  tab.click("Undo")
+  expect lean_and_hips(tab) == ["0", "0", "0"] and tab.is_disabled("Undo")
+}
+
+test "a click on the bare wall takes a refusal away, and changes nothing else" {
+  tab = open_tab("/")
+  before = coat(tab)
+  tab.click("Face the banker")
+  expect stamp(tab) == ["Irregular"] and tab.count(css(".disguise.closed")) == 1
+  pull(tab, at(-90.0, 100.0), at(-90.0, 100.0))
+  expect stamp(tab).is_empty() and tab.count(css(".disguise.closed")) == 0
+  expect tab.is_visible("Face the banker") and coat(tab) == before and tab.is_disabled("Undo")
 }

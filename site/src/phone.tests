@@ -111,3 +111,13 @@ test "on any upright phone, all that he says can be read, and the picture keeps 
     expect_stacked(tab, phone, pinned)
   }
 }
+
+test "the bubble and the picture are pinned from 576 pixels high, and scroll away below that" {
+  set_time_limit(120s)
+  expect_stacked(open_at_sliders((390, 576), "The greeting"), (390, 576), [".speech", ".frame"])
+  tab = open_at_sliders((390, 575), "The greeting")
+  for selector in [".speech", ".frame"] {
+    box = tab.bounding_box(css(selector))
+    expect box.y + box.height <= 0.0
+  }
+}

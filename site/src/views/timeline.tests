@@ -108,6 +108,17 @@ test "Start over resets all three poses as one step, and leaving keeps them" {
   expect tab.value("Near shoulder") == "40"
 }
 
+test "if Undo changes several poses, it shows the nearest, and the earlier on a tie" {
+  tab = open_greeting()
+  set_sliders(tab, [(:start, :top, :near_shoulder, 80), (:finish, :top, :near_shoulder, 0)])
+  for (from, shown, degrees) in [(10, 0, "80"), (11, 20, "0")] {
+    tab.click("Start over")
+    go_to(tab, from)
+    tab.click("Undo")
+    expect on_show(tab) == shown and tab.value("Near shoulder") == degrees
+  }
+}
+
 test "between poses the gauge can say that they're off balance, but nobody falls" {
   tab = open_greeting()
   set_sliders(tab, sitting)
