@@ -8,6 +8,7 @@ import ./rules/levels { Level }
 import ./rules/moments { MomentNumber }
 import ./rules/pose { Side }
 import ./rules/stack { Tier }
+import ./visiting
 
 pub type Action = undo | climb_back | start_over | use_best | face_banker | let_go | stop
 
@@ -41,7 +42,7 @@ pub fn run(wanted: Action) {
 
 pub fn open(level: Level) {
   dragging.cancel()
-  game.open(level)
+  visiting.open(level)
 }
 
 pub fn show(moment: MomentNumber) {

@@ -1,6 +1,7 @@
 // Follows the pointer as it hovers over the children and pulls them about.
 import browser
 import ./game
+import ./picture
 import ./rules/handles { Handle }
 import ./rules/pose { Joint }
 import ./rules/stack { Stack, Tier }
@@ -61,14 +62,19 @@ pub fn press(event: PointerEvent, point: Vector) {
   if game.cue is none { return }
 
   reach = if event.touch { finger_reach } else { mouse_reach }
-  handle = handles.nearest(game.skeleton, point, reach) else return
-  offset = handle.position(game.skeleton) - point
-  @grip = Grip { pointer: event.id, handle, start: game.stack, pressed_at: point, offset }
+  handle = handles.nearest(picture.skeleton, point, reach) else return
+  offset = handle.position(picture.skeleton) - point
+  @grip = Grip { pointer: event.id, handle, start: picture.stack, pressed_at: point, offset }
 }
 
 pub fn move(event: PointerEvent, point: Vector) {
   held = @grip else {
-    @hovered = if event.touch { none } else { handles.nearest(game.skeleton, point, mouse_reach) }
+    @hovered = if event.touch {
+      none
+    } else {
+      handles.nearest(picture.skeleton, point, mouse_reach)
+    }
+
     return
   }
 

@@ -2,6 +2,7 @@
 // falls. Between a routine's poses it doesn't.
 import ./dragging
 import ./game
+import ./picture
 import ./seating
 
 const time_to_rescue = 1800ms
@@ -13,11 +14,11 @@ pub var progress = 0.0
 pub live is_held_up = dragging.is_holding or seating.is_row_lifted
 
 pub live is_teetering =
-  game.is_posing and game.cue is not none and not game.balance.is_steady() and not @is_held_up
+  game.is_posing and game.cue is not none and not picture.balance.is_steady() and not @is_held_up
 
 task teeter {
   run while @is_teetering
-  restart on game.stack, game.moment
+  restart on picture.stack, game.moment
 
   await sleep(time_to_rescue)
   game.topple()

@@ -1,18 +1,14 @@
 // The scene or routine that's being played, and the stack as the player has it.
+import ./picture
 import ./rules/act { Act }
-import ./rules/balance { Balance }
-import ./rules/disguise
 import ./rules/draft { Draft }
-import ./rules/inspection { Figure }
 import ./rules/levels { Level }
 import ./rules/moments { Cue, MomentNumber, cue_at, nearest_cue }
 import ./rules/performance { Glimpse, Performance }
 import ./rules/progress { Best }
 import ./rules/scenes { Scene }
-import ./rules/silhouette { Silhouette }
-import ./rules/skeleton { Skeleton }
 import ./rules/stack { Stack }
-import ./rules/verdict { Verdict, judge }
+import ./rules/verdict { Verdict }
 import ./savings
 
 var draft = first_draft()
@@ -24,9 +20,6 @@ pub var previewed: Act? = none
 pub live level = @draft.level
 pub live act = @previewed else @draft.act
 
-// How many times a level has been opened. Applying again may open the one that's already on show.
-pub var visits = 0
-
 // A verdict is on the pose on show, or on a whole performance. Any change goes back to posing.
 type Phase = posing | performing | judged(Verdict) | performed(Verdict)
 
@@ -34,12 +27,6 @@ var phase = Phase.posing
 
 // The latest performance, as far as it got, until the routine changes.
 pub var performance: Performance? = none
-
-// Someone who hasn't yet passed the first scene is told what to do without having to ask.
-pub var shows_hint = is_newcomer(@level)
-
-// The poses that each level was left in.
-var left_in = Map<Level, Act>()
 
 pub live is_posing = @phase is :posing
 pub live is_performing = @phase is :performing
@@ -49,11 +36,6 @@ pub live ruling: Verdict? = match @phase {
   :posing | :performing => none
 }
 
-pub live stack = @act.at(@moment)
-
-// Between two poses, the furniture is that of the nearer one's scene.
-pub live scene = @level.scene(nearest_cue(@moment))
-
 // This is none between a routine's poses, and all through a performance. Nobody can be bent then,
 // and nobody teeters.
 pub live cue: Cue? = if @is_performing { none } else { cue_at(@moment) }
@@ -62,15 +44,6 @@ pub live cue: Cue? = if @is_performing { none } else { cue_at(@moment) }
 // change.
 pub live pose = @draft.act.stack(nearest_cue(@moment))
 
-pub live skeleton = Skeleton(@stack)
-pub live outfit = disguise.dress(@stack)
-pub live silhouette = Silhouette(@outfit)
-pub live figure = Figure(@level.posture(@moment))
-pub live finding = inspection.inspect(@silhouette, @figure)
-pub live gap = @finding?.centimeters() else 0
-pub live balance = Balance(@skeleton, @level.chair())
-pub live standard = @level.standard()
-pub live prospect = judge(@balance.is_steady(), @gap, @standard)
 pub live has_fallen = @ruling is some(:tumbled)
 pub live can_undo = @draft.can_undo()
 
@@ -78,46 +51,23 @@ pub live can_undo = @draft.can_undo()
 pub live best_pose: Stack? = if @cue is none {
   none
 } else {
-  savings.progress.bests.get(@scene)?.stack
+  savings.progress.bests.get(picture.scene)?.stack
 }
 
-// The rules are proved of what they're given. These check, after each event of every test, that
-// they're given this stack and this scene, and that a verdict never outlasts its pose.
-tested claim @skeleton == Skeleton(@stack) and @outfit == disguise.dress(@stack)
-tested claim @finding == inspection.inspect(Silhouette(@outfit), Figure(@level.posture(@moment)))
-
-tested claim if @ruling is some(verdict) {
-  verdict == judge(@level.stands(@stack), @finding?.centimeters() else 0, @level.standard())
-}
-
-tested claim if @level is :still(_) { @moment == 0 and @act == Act(@stack) }
+tested claim if @level is :still(_) { @moment == 0 and @act == Act(picture.stack) }
 
 // A performance is of this routine and these poses, and each moment fares just as it's rehearsed.
 tested claim if @performance is some(latest) {
   @level == :moving(latest.routine)
     and latest.act == @act
     and (@moment > latest.moment()
-      or latest.played[@moment] == Glimpse { is_steady: @balance.is_steady(), finding: @finding })
-}
-
-fn is_newcomer(setting: Level) -> Bool {
-  setting == :still(:queue) and savings.progress.stars(:queue) == 0
+      or latest.played[@moment]
+        == Glimpse { is_steady: picture.balance.is_steady(), finding: picture.finding })
 }
 
 fn first_draft() -> Draft {
   first = Level.still(savings.progress.unpassed() else Scene.queue)
-  Draft(first, starting_act(first))
-}
-
-// A saved pose may have been edited by hand, so it's only used if it stands.
-fn starting_act(setting: Level) -> Act {
-  saved = match setting {
-    :still(still) => savings.progress.bests.get(still).map(best => Act(best.stack))
-    :moving(routine) => savings.progress.routines.get(routine).map(best => best.act)
-  }
-
-  best = saved else return setting.opening()
-  if Cue.all.all(each => setting.stands(best.stack(each))) { best } else { setting.opening() }
+  Draft(first, savings.starting_act(first))
 }
 
 // Shows a pose as part of a gesture that's still going on.
@@ -193,8 +143,10 @@ pub fn face_banker() {
   finish_gesture()
   match @level {
     :still(still) => {
-      @phase = :judged(@prospect)
-      if @prospect is :approved(stars) { savings.record(still, Best { stars, stack: @stack }) }
+      @phase = :judged(picture.prospect)
+      if picture.prospect is :approved(stars) {
+        savings.record(still, Best { stars, stack: picture.stack })
+      }
     }
     :moving(routine) => follow(Performance(routine, @act))
   }
@@ -225,29 +177,15 @@ fn conclude(whole: Performance) {
   if outcome.verdict is :approved(_) { savings.record_routine(whole) }
 }
 
-pub fn toggle_hint() { @shows_hint = not @shows_hint }
-
 pub fn resume() { @phase = :posing }
 
-pub fn open(next: Level) {
-  if next == @level { return }
-
+pub fn leave() {
   finish_gesture()
   if @phase is not :performed(_) { @draft.leave(@cue) }
-  @left_in[@level] = @act
-  enter(next)
 }
 
-pub fn begin_again() {
-  savings.forget()
-  @left_in.clear()
-  enter(:still(:queue))
-}
-
-fn enter(next: Level) {
-  @draft = Draft(next, @left_in.get(next) else starting_act(next))
-  @visits += 1
+pub fn enter(next: Level, poses: Act) {
+  @draft = Draft(next, poses)
   @performance = none
-  @shows_hint = is_newcomer(next)
   show(0)
 }

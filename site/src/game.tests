@@ -7,6 +7,7 @@ import ./driver {
 import ./rules/progress { Progress }
 import ./rules/solutions { solved }
 import ./rules/vector { at }
+import ./rules/disguise
 
 with test_tabs
 

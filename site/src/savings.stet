@@ -1,5 +1,8 @@
 // What the browser remembers between visits.
 import storage
+import ./rules/act { Act }
+import ./rules/levels { Level }
+import ./rules/moments { Cue }
 import ./rules/performance { Performance }
 import ./rules/progress { Best, Progress }
 import ./rules/scenes { Scene }
@@ -16,3 +19,14 @@ pub fn record_routine(performance: Performance) {
 }
 
 pub fn forget() { @slot.set(Progress {}) }
+
+// A saved pose may have been edited by hand, so it's only used if it stands.
+pub fn starting_act(level: Level) -> Act {
+  saved = match level {
+    :still(still) => @progress.bests.get(still).map(best => Act(best.stack))
+    :moving(routine) => @progress.routines.get(routine).map(best => best.act)
+  }
+
+  best = saved else return level.opening()
+  if Cue.all.all(each => level.stands(best.stack(each))) { best } else { level.opening() }
+}

@@ -1,10 +1,10 @@
 // The list of who sits where, in which the player lifts a child's row and puts it somewhere else.
 import extra/sortable
 import ./commands
-import ./game
+import ./picture
 import ./rules/stack { Tier }
 
-live top_down = Tier.all.reversed().map(tier => game.stack.child(tier))
+live top_down = Tier.all.reversed().map(tier => picture.stack.child(tier))
 
 pub live board = sortable.board(
   [@top_down],

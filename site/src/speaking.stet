@@ -1,12 +1,14 @@
 // Keeps time for the banker's remarks, whose words may be up to a second behind the picture.
 import ./game
+import ./picture
 import ./rules/pacing { Sight, Speaker }
 import ./rules/remarks { remark_on }
+import ./visiting
 
 live sight = Sight {
-  visit: game.visits,
+  visit: visiting.visits,
   ruling: game.ruling,
-  remark: game.finding.map(finding => remark_on(finding, game.standard)),
+  remark: picture.finding.map(finding => remark_on(finding, picture.standard)),
 }
 
 var speaker = Speaker(@sight, Clock.monotonic())
@@ -14,7 +16,7 @@ var speaker = Speaker(@sight, Clock.monotonic())
 pub live remark = @speaker.saying
 
 // He's proved to name the worst place in what he's seen. This checks that it's the picture on show.
-tested claim if @remark is some(said) { game.finding?.place == said.place }
+tested claim if @remark is some(said) { picture.finding?.place == said.place }
 
 task keep_up {
   restart on @sight

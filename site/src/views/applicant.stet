@@ -1,6 +1,7 @@
 // The children in their coat, over the adult's outline. The coat closes for the banker.
 import ../falling
 import ../game
+import ../picture
 import ./clothes { Disguise, Lining, Shadow }
 import ./grips { Grips }
 import ./kids { Kids, Mood }
@@ -8,26 +9,26 @@ import ./marks { DottedLine, Lumps, Ruler }
 import ./plumb { PlumbLines, footing }
 
 pub view Applicant() {
-  live bodies = [game.skeleton.bottom, game.skeleton.middle, game.skeleton.top]
-  live mood = if footing(game.balance.shakiest()) == :steady { Mood.calm } else { Mood.worried }
+  live bodies = [picture.skeleton.bottom, picture.skeleton.middle, picture.skeleton.top]
+  live mood = if footing(picture.balance.shakiest()) == :steady { Mood.calm } else { Mood.worried }
 
   if game.is_posing {
-    <g class="wanted"><Shadow pieces={game.figure.silhouette.pieces}/></g>
+    <g class="wanted"><Shadow pieces={picture.figure.silhouette.pieces}/></g>
   }
   <g class.teetering={falling.is_teetering}>
-    <Lining pieces={game.silhouette.pieces}/>
+    <Lining pieces={picture.silhouette.pieces}/>
     if game.is_posing { <Lumps/> }
     <Kids bodies={@bodies} mood={@mood}/>
     <Disguise
-      outfit={game.outfit}
-      skeleton={game.skeleton}
+      outfit={picture.outfit}
+      skeleton={picture.skeleton}
       mood={@mood}
       is_closed={not game.is_posing}
     />
   </g>
   if game.ruling is not some(:approved(_)) {
     <DottedLine/>
-    if game.finding is some(finding) { <Ruler finding={finding}/> }
+    if picture.finding is some(finding) { <Ruler finding={finding}/> }
   }
   if game.is_posing {
     <PlumbLines/>

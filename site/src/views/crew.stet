@@ -5,6 +5,7 @@ import widgets/tabs
 import ../commands
 import ../dragging
 import ../game
+import ../picture
 import ../rules/children { Child }
 import ../rules/pose { Joint, Side }
 import ../seating
@@ -68,7 +69,7 @@ view Seat(child: Child) {
           type="radio"
           name="sleeve-{side.name}"
           aria-label="{child.title} in the {side.name} sleeve"
-          checked={game.stack.wearer(side) == child}
+          checked={picture.stack.wearer(side) == child}
           on.change={commands.give_sleeve(side, child)}
         />
       </label>
@@ -93,12 +94,12 @@ table joint_label(joint: Joint, is_riding: Bool) -> Str? {
 }
 
 view Sliders(child: Child) {
-  live tier = game.stack.tier_of(child)
+  live tier = picture.stack.tier_of(child)
 
   <div class="sliders child-{child.name}">
     for joint in Joint.all {
       words = joint_label(joint, @tier != :bottom) else continue
-      degrees = game.stack.pose(@tier).angle(joint)
+      degrees = picture.stack.pose(@tier).angle(joint)
       thumb = dragging.thumb(@tier, joint) else degrees
       <label class.whole={joint == :lean}>
         <span>{words}<output aria-hidden="true">"{degrees}°"</output></span>

@@ -2,6 +2,7 @@
 import icons { Icon }
 import ../commands
 import ../game
+import ../hint
 import ../rules/routines { Routine }
 import ../rules/scenes { Scene }
 import ../savings
@@ -31,7 +32,7 @@ pub view Form(on.finish) {
       <button class="ghost small" on.click={commands.run(:start_over)}>
         <Icon name={icons.rotate_ccw}/>"Start over"
       </button>
-      <button class="ghost small" aria-pressed={game.shows_hint} on.click={game.toggle_hint()}>
+      <button class="ghost small" aria-pressed={hint.is_on} on.click={hint.toggle()}>
         <Icon name={icons.lightbulb}/>"Hint"
       </button>
       <button

@@ -2,24 +2,25 @@
 // that the hint blames.
 import ../dragging
 import ../falling
-import ../game
+import ../hint
+import ../picture
 import ../rules/handles { Handle }
 import ../rules/skeleton { head_radius }
 import ./paths
 
 pub view Grips() {
-  live blamed: Handle? = if game.shows_hint
+  live blamed: Handle? = if hint.is_on
       and not falling.is_held_up
-      and game.finding?.difference is some(:lump(gap)) {
-    handles.nearest(game.skeleton, gap.stray.point(), F64.infinity())
+      and picture.finding?.difference is some(:lump(gap)) {
+    handles.nearest(picture.skeleton, gap.stray.point(), F64.infinity())
   } else {
     none
   }
 
   for index, handle in handles.all.reversed() key index {
     <g
-      class="child-{game.stack.child(handle.tier).name}"
-      transform={paths.placed(handle.position(game.skeleton))}
+      class="child-{picture.stack.child(handle.tier).name}"
+      transform={paths.placed(handle.position(picture.skeleton))}
     >
       if handle.part == :head {
         <circle class="knob" cx="-5" cy="-1" r="3"/>
@@ -38,13 +39,13 @@ pub view Grips() {
 }
 
 view Highlight(handle: Handle, is_named_below: Bool = false) {
-  live point = handle.position(game.skeleton)
+  live point = handle.position(picture.skeleton)
   live radius = if handle.part == :head { head_radius + 1.5 } else { 4.4 }
   live baseline = if is_named_below { -@radius - 7.0 } else { @radius + 3.5 }
 
   <g class="lit" transform={paths.placed(@point)}>
     <circle class="glow" r={@radius}/>
     <circle class="ring" r={@radius}/>
-    <text transform="translate(0 {@baseline}) scale(1 -1)">{handle.label(game.stack)}</text>
+    <text transform="translate(0 {@baseline}) scale(1 -1)">{handle.label(picture.stack)}</text>
   </g>
 }

@@ -1,6 +1,6 @@
 // The children tumbling out, and the coat that they leave behind.
 import ../falling
-import ../game
+import ../picture
 import ../rules/outfit
 import ../rules/stack { Tier }
 import ../rules/tumble { faller, thrown }
@@ -10,20 +10,20 @@ import ./paths
 
 pub view Heap() {
   live progress = falling.progress
-  live is_forward = game.balance.shakiest().tilt() > 0.0
+  live is_forward = picture.balance.shakiest().tilt() > 0.0
   live has_landed = @progress >= 1.0
   live hat_center =
-    thrown(game.skeleton.top.head, at(if @is_forward { -85.0 } else { 105.0 }, -5.0), @progress)
+    thrown(picture.skeleton.top.head, at(if @is_forward { -85.0 } else { 105.0 }, -5.0), @progress)
   live hat_spin = (@progress * 720.0).to_int_clamped(0, 720)
 
   <g class="heap">
     <path
       class="empty-coat"
-      d={paths.outline(game.outfit.coat)}
+      d={paths.outline(picture.outfit.coat)}
       transform="scale({1.0 + @progress * 1.2} {1.0 - @progress * @progress * 0.9})"
     />
     for tier in Tier.all {
-      child = faller(game.stack, tier, @is_forward, @progress)
+      child = faller(picture.stack, tier, @is_forward, @progress)
       <g class="faller" transform={paths.placed(child.hips, child.spin)}>
         <Kids bodies={[child.body]} mood={if @has_landed { :dazed } else { :worried }}/>
         if @has_landed {

@@ -1,5 +1,5 @@
 // What the banker has noticed, marked on the picture.
-import ../game
+import ../picture
 import ../rules/inspection { Finding }
 import ./clothes { Shadow }
 import ./paths
@@ -18,13 +18,18 @@ pub view Lumps() {
   </pattern>
   <mask id="outside-adult" maskUnits="userSpaceOnUse" x="-200" y="-20" width="400" height="300">
     <rect x="-200" y="-20" width="400" height="300" fill="white"/>
-    <g fill="black"><Shadow pieces={game.figure.silhouette.pieces}/></g>
+    <g fill="black"><Shadow pieces={picture.figure.silhouette.pieces}/></g>
   </mask>
-  <g fill="url(#hatching)" mask="url(#outside-adult)"><Shadow pieces={game.silhouette.pieces}/></g>
+  <g fill="url(#hatching)" mask="url(#outside-adult)">
+    <Shadow pieces={picture.silhouette.pieces}/>
+  </g>
 }
 
 pub view DottedLine() {
-  <path class="dotted" d={paths.dots(game.figure.silhouette.edge.map(each => each.dot.point()))}/>
+  <path
+    class="dotted"
+    d={paths.dots(picture.figure.silhouette.edge.map(each => each.dot.point()))}
+  />
 }
 
 // A ruler across the widest gap, with a ring around its far end.

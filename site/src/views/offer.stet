@@ -1,11 +1,11 @@
 // The ending: the bank's offer, with the pose that passed in each scene.
 import widgets/dialog
-import ../game
 import ../rules/disguise { dress }
 import ../rules/progress { all_stars }
 import ../rules/routines { Routine }
 import ../rules/scenes { Scene }
 import ../savings
+import ../visiting
 import ./clothes { Shadow }
 import ./report { StarRow }
 
@@ -21,7 +21,7 @@ pub view Offer(on.close) {
     )
 
     if is_sure {
-      game.begin_again()
+      visiting.begin_again()
       await on.close()
     }
   }

@@ -1,5 +1,5 @@
 // Shows how near the stack is to falling.
-import ../game
+import ../picture
 import ../rules/balance { Load }
 import ../rules/stack { Tier }
 
@@ -15,13 +15,16 @@ pub fn footing(load: Load) -> Footing {
 
 // The floor's gauge is always there. One for a pair of shoulders appears when they're in trouble.
 pub view PlumbLines() {
-  live loads = [game.balance.bottom, game.balance.middle, game.balance.top]
+  live loads = [picture.balance.bottom, picture.balance.middle, picture.balance.top]
 
   for load in @loads key load.tier {
     if load.tier == :bottom {
       <PlumbLine load={load} level={-7.0}/>
     } else if footing(load) != :steady {
-      <PlumbLine load={load} level={game.skeleton.body(Tier.all[Int(load.tier) - 1]).shoulders.y}/>
+      <PlumbLine
+        load={load}
+        level={picture.skeleton.body(Tier.all[Int(load.tier) - 1]).shoulders.y}
+      />
     }
   }
 }
@@ -38,7 +41,7 @@ view PlumbLine(load: Load, level: F64) {
     <circle class="bob" cx={load.center.x} cy={level} r="3"/>
     if load.tier == :bottom {
       <text transform="translate({min(load.support.left, load.center.x) - 6.0} {level - 2.0}) scale(1 -1)">
-        {footing(game.balance.shakiest()).title}
+        {footing(picture.balance.shakiest()).title}
       </text>
     }
   </g>

@@ -1,21 +1,26 @@
 // The two silhouettes side by side, and how many stars the gap between them is worth.
 import ../game
+import ../picture
 import ../rules/outfit { Piece }
 import ./clothes { Shadow }
 
 pub view Report() {
-  live limits = [game.standard.one_star, game.standard.two_stars, game.standard.three_stars]
+  live limits = [
+    picture.standard.one_star,
+    picture.standard.two_stars,
+    picture.standard.three_stars,
+  ]
 
   <div class="report">
     <figure class="expected">
-      <Portrait pieces={game.figure.silhouette.pieces} label="The adult’s silhouette"/>
+      <Portrait pieces={picture.figure.silhouette.pieces} label="The adult’s silhouette"/>
       <figcaption>"He expects"</figcaption>
     </figure>
     <figure class="seen">
       if game.has_fallen {
         <p class="nobody">"Three children"</p>
       } else {
-        <Portrait pieces={game.silhouette.pieces} label="Your silhouette"/>
+        <Portrait pieces={picture.silhouette.pieces} label="Your silhouette"/>
       }
       <figcaption>"He sees"</figcaption>
     </figure>
@@ -23,12 +28,12 @@ pub view Report() {
       <p class="gap">
         "Widest gap "
         <b>
-          if game.has_fallen { "–" } else { "{game.gap} cm" }
+          if game.has_fallen { "–" } else { "{picture.gap} cm" }
         </b>
       </p>
       <ul>
         for index, limit in @limits key index {
-          <li class.reached={game.prospect.stars() > index}>
+          <li class.reached={picture.prospect.stars() > index}>
             <StarRow count={index + 1}/>
             "≤ {limit} cm"
           </li>

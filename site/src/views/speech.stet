@@ -1,13 +1,14 @@
 // What the banker says, and how he looks as he says it.
 import ../game
+import ../picture
 import ../speaking
 import ./banker { Head, Manner }
 
 pub live manner = if game.has_fallen {
   Manner.astonished
-} else if game.gap <= game.standard.three_stars {
+} else if picture.gap <= picture.standard.three_stars {
   Manner.satisfied
-} else if game.gap <= game.standard.one_star {
+} else if picture.gap <= picture.standard.one_star {
   Manner.doubtful
 } else {
   Manner.suspicious
@@ -17,7 +18,7 @@ pub live manner = if game.has_fallen {
 live watched_height = if game.has_fallen {
   0.0
 } else {
-  game.finding?.difference.gap().stray.point().y else 170.0
+  picture.finding?.difference.gap().stray.point().y else 170.0
 }
 
 pub live gaze = ((@watched_height - 140.0) / 100.0).clamp(-1.0, 1.0)

@@ -1,6 +1,8 @@
 // The picture of the bank, with the children in the middle of it.
 import ../dragging
 import ../game
+import ../hint
+import ../picture
 import ../rules/moments { angle_at }
 import ../rules/vector { Vector, at }
 import ./applicant { Applicant }
@@ -50,10 +52,10 @@ pub view Stage() {
           <g transform="scale(1 -1)">
             <Hall/>
             <g transform="translate({@counter} 0)">
-              <Banker scene={game.scene} manner={speech.manner} gaze={speech.gaze}/>
-              <Counter scene={game.scene}/>
+              <Banker scene={picture.scene} manner={speech.manner} gaze={speech.gaze}/>
+              <Counter scene={picture.scene}/>
             </g>
-            <Props scene={game.scene}/>
+            <Props scene={picture.scene}/>
             if game.has_fallen { <Heap/> } else { <Applicant/> }
           </g>
         </svg>
@@ -62,7 +64,7 @@ pub view Stage() {
       if game.level is :moving(routine) { <Timeline routine={routine}/> }
       <Speech/>
     </div>
-    if game.shows_hint and not game.has_fallen {
+    if hint.is_on and not game.has_fallen {
       <p class="whisper" role="status"><b>"Psst! "</b>{game.level.hint()}</p>
     }
   </div>

@@ -3,6 +3,7 @@ import browser
 import ../commands
 import ../dragging
 import ../game
+import ../picture
 import ../rules/moments { Cue, cue_at, last_moment }
 import ../rules/routines { Routine }
 import ../rules/verdict { Verdict }
@@ -13,7 +14,7 @@ pub view Timeline(routine: Routine) {
   } else if game.cue is none {
     "between poses"
   } else {
-    "the {game.scene.name}"
+    "the {picture.scene.name}"
   }
 
   <div class="timeline">
