@@ -1,5 +1,4 @@
-// What the buttons and the keyboard shortcuts do. A drag that's under way would go on from a stack
-// that's no longer there, so each of these puts it back first.
+// What the buttons and the keyboard shortcuts do.
 import widgets/shortcuts { Command, Keys }
 import ./dragging
 import ./game
@@ -7,10 +6,21 @@ import ./rules/children { Child }
 import ./rules/levels { Level }
 import ./rules/moments { MomentNumber }
 import ./rules/pose { Side }
-import ./rules/stack { Tier }
+import ./rules/stack { Stack, Tier }
 import ./visiting
 
-pub type Action = undo | climb_back | start_over | use_best | face_banker | let_go | stop
+pub type Action =
+  | open(Level)
+  | show(MomentNumber)
+  | seat(Child, Tier)
+  | give_sleeve(Side, Child)
+  | use_best
+  | undo
+  | climb_back
+  | start_over
+  | face_banker
+  | let_go
+  | stop
 
 // A literal would do, but the prover can't tell that it's a shortcut, and the page's claim needs
 // to.
@@ -26,40 +36,30 @@ pub live keys = [
   else => true
 })
 
+// A drag that's under way would go on from a stack that's no longer there, so it's put back first.
 pub fn run(wanted: Action) {
   was_dragging = dragging.is_dragging
   dragging.cancel()
   match wanted {
+    :open(level) => visiting.open(level)
+    :show(moment) => {
+      game.show(moment)
+      game.resume()
+    }
+    :seat(child, tier) => change_pose(it => it.seat(child, tier))
+    :give_sleeve(sleeve, child) => change_pose(it => it.put_in_sleeve(sleeve, child))
+    :use_best => if game.best_pose is some(best) { game.change(game.pose.posed_like(best)) }
     :undo => if not was_dragging { game.step_back() }
     :climb_back => game.climb_back()
     :start_over => game.start_over()
-    :use_best => if game.best_pose is some(best) { game.change(game.pose.posed_like(best)) }
     :face_banker => game.face_banker()
     :let_go => {}
     :stop => if game.is_performing { game.resume() }
   }
 }
 
-pub fn open(level: Level) {
-  dragging.cancel()
-  visiting.open(level)
-}
-
-pub fn show(moment: MomentNumber) {
-  dragging.cancel()
-  game.show(moment)
-}
-
-pub fn seat(child: Child, tier: Tier) {
-  dragging.cancel()
+fn change_pose(make_change: fn(edit Stack)) {
   var next = copy game.pose
-  next.seat(child, tier)
-  game.change(next)
-}
-
-pub fn give_sleeve(sleeve: Side, child: Child) {
-  dragging.cancel()
-  var next = copy game.pose
-  next.put_in_sleeve(sleeve, child)
+  make_change(edit next)
   game.change(next)
 }

@@ -94,7 +94,7 @@ pub fn release(event: PointerEvent) {
   if @grip?.pointer != event.id { return }
 
   @grip = none
-  game.finish_gesture()
+  if game.previewed is some(pulled) { game.change(pulled) }
 }
 
 pub fn interrupt(event: PointerEvent) {
@@ -110,7 +110,7 @@ pub fn cancel() {
     if held.degrees.take() is not none { held.is_abandoned = true }
   }
 
-  game.cancel_gesture()
+  game.cancel_preview()
 }
 
 pub fn leave() { @hovered = none }
@@ -159,8 +159,7 @@ fn Slider.set(self, edit stack: Stack, degrees: Int) {
 fn settle(slider: Slider, degrees: Int) {
   var next = copy game.pose
   slider.set(edit next, degrees)
-  game.preview(next)
-  game.finish_gesture()
+  game.change(next)
 }
 
 // As in the picture, each move of a drag starts from the stack as it was before.
@@ -170,7 +169,7 @@ fn show_slides() {
     if held.is_dragged and held.degrees is some(degrees) { held.slider.set(edit next, degrees) }
   }
 
-  if next == game.pose { game.cancel_gesture() } else { game.preview(next) }
+  if next == game.pose { game.cancel_preview() } else { game.preview(next) }
 }
 
 fn let_go_of_controls(pointer: Int, is_lifted: Bool) {

@@ -14,11 +14,11 @@ import ./savings
 var draft = first_draft()
 pub var moment: MomentNumber = 0
 
-// The act as a drag has it so far. The draft only gets it at the end, as one step to undo.
-pub var previewed: Act? = none
+// The pose as a drag has it so far. The draft only gets it at the end, as one step to undo.
+pub var previewed: Stack? = none
 
 pub live level = @draft.level
-pub live act = @previewed else @draft.act
+pub live act = if @previewed is some(next) { with_pose(next) } else { @draft.act }
 
 // A verdict is on the pose on show, or on a whole performance. Any change goes back to posing.
 type Phase = posing | performing | judged(Verdict) | performed(Verdict)
@@ -70,77 +70,61 @@ fn first_draft() -> Draft {
   Draft(first, savings.starting_act(first))
 }
 
-// Shows a pose as part of a gesture that's still going on.
+fn with_pose(next: Stack) -> Act { @level.with_pose(@draft.act, nearest_cue(@moment), next) }
+
+// Shows a pose as part of a drag, which ends with `change` or `cancel_preview`.
 pub fn preview(next: Stack) {
-  var revised = if @level is :still(_) { Act(next) } else { @act }
-  revised.set(nearest_cue(@moment), next)
-  preview_act(revised)
+  @previewed = next
+  notice_change()
 }
 
-fn preview_act(take next: Act) {
-  @previewed = next
-  drop_stale_performance()
+pub fn cancel_preview() { @previewed = none }
+
+// Every change to the draft is made through this, so no preview, verdict or mark outlasts one.
+fn revise(make_change: fn(edit Draft)) {
+  make_change(edit @draft)
+  @previewed = none
+  notice_change()
+}
+
+fn notice_change() {
+  if @performance is some(latest) and (latest.act != @act or @level != :moving(latest.routine)) {
+    @performance = none
+  }
+
   resume()
 }
 
-fn drop_stale_performance() {
-  if @performance?.act != @act { @performance = none }
+// A change stops any performance, so it counts as made on the pose at this moment, if there is one.
+fn change_act(next: Act) {
+  shown = cue_at(@moment)
+  revise(it => it.change(next, shown))
 }
 
-pub fn finish_gesture() {
-  if @previewed.take() is some(next) { @draft.change(next, @cue) }
-}
-
-pub fn cancel_gesture() {
-  @previewed = none
-  drop_stale_performance()
-}
-
-pub fn change(next: Stack) {
-  finish_gesture()
-  preview(next)
-  finish_gesture()
-}
-
-pub fn start_over() {
-  finish_gesture()
-  preview_act(@level.opening())
-  finish_gesture()
-}
+pub fn change(next: Stack) { change_act(with_pose(next)) }
+pub fn start_over() { change_act(@level.opening()) }
 
 // If the step changed several poses, the nearest of them is shown.
 pub fn step_back() {
-  finish_gesture()
   (later, shown) = (@act, @moment)
-  @draft.step_back()
-  drop_stale_performance()
+  revise(it => it.step_back())
   changed = Cue.all.filter(each => @act.stack(each) != later.stack(each))
   show(changed.min_by(each => (each.moment - shown).abs())?.moment else shown)
 }
 
-pub fn show(next: MomentNumber) {
-  finish_gesture()
-  @moment = next
-  resume()
-}
-
 // After a performance, all three poses are kept.
 pub fn climb_back() {
-  finish_gesture()
   if @phase is :performed(_) { return resume() }
 
-  @draft.climb_back(@cue else return)
-  drop_stale_performance()
-  resume()
+  fallen = @cue else return
+  revise(it => it.climb_back(fallen))
 }
 
-pub fn topple() {
-  finish_gesture()
-  @phase = :judged(:tumbled)
-}
+pub fn show(next: MomentNumber) { @moment = next }
+
+pub fn topple() { @phase = :judged(:tumbled) }
 
 pub fn face_banker() {
-  finish_gesture()
   match @level {
     :still(still) => {
       @phase = :judged(picture.prospect)
@@ -180,12 +164,13 @@ fn conclude(whole: Performance) {
 pub fn resume() { @phase = :posing }
 
 pub fn leave() {
-  finish_gesture()
-  if @phase is not :performed(_) { @draft.leave(@cue) }
+  if @phase is :performed(_) { return }
+
+  shown = @cue
+  revise(it => it.leave(shown))
 }
 
 pub fn enter(next: Level, poses: Act) {
-  @draft = Draft(next, poses)
-  @performance = none
+  revise(it => { it = Draft(next, poses) })
   show(0)
 }

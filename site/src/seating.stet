@@ -10,7 +10,7 @@ pub live board = sortable.board(
   [@top_down],
   child => child,
   child => child.title,
-  on.move: commands.seat(value.id, Tier.all.reversed()[value.to.index]),
+  on.move: commands.run(:seat(value.id, Tier.all.reversed()[value.to.index])),
 )
 
 // A key or a tap lifts a row too, and then no pointer is down.

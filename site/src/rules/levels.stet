@@ -42,6 +42,16 @@ pub table Level.posture(self, moment: MomentNumber) -> Posture {
   :moving(routine) | _ => routine.posture(moment)
 }
 
+// Nobody moves in a still scene, so all three poses change together. If the two that are never
+// shown were left behind, starting over could change just those, and Undo would then go to their
+// moment.
+pub fn Level.with_pose(self, take act: Act, cue: Cue, stack: Stack) -> Act {
+  if self is :still(_) { return Act(stack) }
+
+  act.set(cue, stack)
+  act
+}
+
 pub fn Level.chair(self) -> Chair? {
   if self is :still(scene) { scene.chair() } else { none }
 }

@@ -31,7 +31,7 @@ view Entry(level: Level, stars: Int) {
     aria-label={level.title()}
     aria-description={stars.with_noun("star", "stars")}
     aria-current={if level == game.level { "step" } else { "false" }}
-    on.click={commands.open(level)}
+    on.click={commands.run(:open(level))}
   >
     <span class="name">{level.title().strip_prefix("The ") else level.title()}</span>
     <StarRow count={stars}/>

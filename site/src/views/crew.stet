@@ -70,7 +70,7 @@ view Seat(child: Child) {
           name="sleeve-{side.name}"
           aria-label="{child.title} in the {side.name} sleeve"
           checked={picture.stack.wearer(side) == child}
-          on.change={commands.give_sleeve(side, child)}
+          on.change={commands.run(:give_sleeve(side, child))}
         />
       </label>
     }

@@ -61,7 +61,11 @@ view MainButton(on.finish) {
   fn go_on() {
     match game.ruling {
       none => commands.run(if game.is_performing { :stop } else { :face_banker })
-      some(:approved(_)) => if @next is some(level) { commands.open(level) } else { on.finish() }
+      some(:approved(_)) => if @next is some(level) {
+        commands.run(:open(level))
+      } else {
+        on.finish()
+      }
       some(:refused) => game.resume()
       some(:tumbled) => commands.run(:climb_back)
     }

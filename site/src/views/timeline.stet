@@ -36,12 +36,16 @@ pub view Timeline(routine: Routine) {
         min="0"
         max={last_moment}
         value={game.moment}
-        on.input={commands.show(value)}
+        on.input={commands.run(:show(value))}
       />
     </div>
     <div class="cues">
       for cue in Cue.all {
-        <button class="plain" aria-current={game.cue == cue} on.click={commands.show(cue.moment)}>
+        <button
+          class="plain"
+          aria-current={game.cue == cue}
+          on.click={commands.run(:show(cue.moment))}
+        >
           "{cue.moment}: {routine.scene(cue).name}"
         </button>
       }
