@@ -2,7 +2,6 @@ import widgets/dialog
 import widgets/shortcuts
 import ./commands
 import ./game
-import ./performing
 import ./savings
 import ./sound
 import ./views/agenda { Agenda }

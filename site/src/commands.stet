@@ -2,11 +2,16 @@
 import widgets/shortcuts { Command, Keys }
 import ./dragging
 import ./game
+import ./interview
+import ./performing
+import ./picture
 import ./rules/children { Child }
 import ./rules/levels { Level }
 import ./rules/moments { MomentNumber }
 import ./rules/pose { Side }
+import ./rules/progress { Best }
 import ./rules/stack { Stack, Tier }
+import ./savings
 import ./visiting
 
 pub type Action =
@@ -32,9 +37,16 @@ pub live keys = [
   Command { id: Action.stop, label: "Stop a performance", keys: chord("escape") },
 ].filter(command => match command.id {
   :let_go => dragging.is_dragging
-  :stop => game.is_performing
+  :stop => interview.is_performing
   else => true
 })
+
+// What's saved for the still scene of the pose on show.
+pub live best_pose: Stack? = if game.cue is none {
+  none
+} else {
+  savings.progress.bests.get(picture.scene)?.stack
+}
 
 // A drag that's under way would go on from a stack that's no longer there, so it's put back first.
 pub fn run(wanted: Action) {
@@ -44,17 +56,17 @@ pub fn run(wanted: Action) {
     :open(level) => visiting.open(level)
     :show(moment) => {
       game.show(moment)
-      game.resume()
+      interview.resume()
     }
     :seat(child, tier) => change_pose(it => it.seat(child, tier))
     :give_sleeve(sleeve, child) => change_pose(it => it.put_in_sleeve(sleeve, child))
-    :use_best => if game.best_pose is some(best) { game.change(game.pose.posed_like(best)) }
+    :use_best => if @best_pose is some(best) { game.change(game.pose.posed_like(best)) }
     :undo => if not was_dragging { game.step_back() }
     :climb_back => game.climb_back()
     :start_over => game.start_over()
-    :face_banker => game.face_banker()
+    :face_banker => face_banker()
     :let_go => {}
-    :stop => if game.is_performing { game.resume() }
+    :stop => if interview.is_performing { interview.resume() }
   }
 }
 
@@ -62,4 +74,16 @@ fn change_pose(make_change: fn(edit Stack)) {
   var next = copy game.pose
   make_change(edit next)
   game.change(next)
+}
+
+fn face_banker() {
+  match game.level {
+    :still(scene) => {
+      interview.rule_on_pose(picture.prospect)
+      if picture.prospect is :approved(stars) {
+        savings.record(scene, Best { stars, stack: picture.stack })
+      }
+    }
+    :moving(routine) => performing.begin(routine)
+  }
 }

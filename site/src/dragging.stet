@@ -1,6 +1,7 @@
 // Follows the pointer as it hovers over the children and pulls them about.
 import browser
 import ./game
+import ./interview
 import ./picture
 import ./rules/handles { Handle }
 import ./rules/pose { Joint }
@@ -56,9 +57,9 @@ pub live lit: Handle? = if @grip is some(held) { held.handle } else { @hovered }
 tested claim @is_holding or game.previewed is none
 
 pub fn press(event: PointerEvent, point: Vector) {
-  if event.button != 0 or @is_dragging or game.has_fallen or game.is_performing { return }
+  if event.button != 0 or @is_dragging or interview.has_fallen or interview.is_performing { return }
 
-  game.resume()
+  interview.resume()
   if game.cue is none { return }
 
   reach = if event.touch { finger_reach } else { mouse_reach }

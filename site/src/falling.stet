@@ -2,6 +2,7 @@
 // falls. Between a routine's poses it doesn't.
 import ./dragging
 import ./game
+import ./interview
 import ./picture
 import ./seating
 
@@ -13,22 +14,24 @@ pub var progress = 0.0
 
 pub live is_held_up = dragging.is_holding or seating.is_row_lifted
 
-pub live is_teetering =
-  game.is_posing and game.cue is not none and not picture.balance.is_steady() and not @is_held_up
+pub live is_teetering = interview.is_posing
+  and game.cue is not none
+  and not picture.balance.is_steady()
+  and not @is_held_up
 
 task teeter {
   run while @is_teetering
   restart on picture.stack, game.moment
 
   await sleep(time_to_rescue)
-  game.topple()
+  interview.rule_on_pose(:tumbled)
 }
 
 task fall {
-  restart on game.has_fallen
+  restart on interview.has_fallen
 
   @progress = 0.0
-  if not game.has_fallen { return }
+  if not interview.has_fallen { return }
   if Window.matches_media("(prefers-reduced-motion: reduce)") { @progress = 1.0 }
 
   start = await Window.next_frame()

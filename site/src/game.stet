@@ -1,14 +1,12 @@
-// The scene or routine that's being played, and the stack as the player has it.
-import ./picture
+// The scene or routine that's being played, its poses as the player has them, and the moment on
+// show.
+import ./interview
 import ./rules/act { Act }
 import ./rules/draft { Draft }
 import ./rules/levels { Level }
 import ./rules/moments { Cue, MomentNumber, cue_at, nearest_cue }
-import ./rules/performance { Glimpse, Performance }
-import ./rules/progress { Best }
 import ./rules/scenes { Scene }
 import ./rules/stack { Stack }
-import ./rules/verdict { Verdict }
 import ./savings
 
 var draft = first_draft()
@@ -20,62 +18,30 @@ pub var previewed: Stack? = none
 pub live level = @draft.level
 pub live act = if @previewed is some(next) { with_pose(next) } else { @draft.act }
 
-// A verdict is on the pose on show, or on a whole performance. Any change goes back to posing.
-type Phase = posing | performing | judged(Verdict) | performed(Verdict)
-
-var phase = Phase.posing
-
-// The latest performance, as far as it got, until the routine changes.
-pub var performance: Performance? = none
-
-pub live is_posing = @phase is :posing
-pub live is_performing = @phase is :performing
-
-pub live ruling: Verdict? = match @phase {
-  :judged(verdict) | :performed(verdict) => verdict
-  :posing | :performing => none
-}
-
 // This is none between a routine's poses, and all through a performance. Nobody can be bent then,
 // and nobody teeters.
-pub live cue: Cue? = if @is_performing { none } else { cue_at(@moment) }
+pub live cue: Cue? = if interview.is_performing { none } else { cue_at(@moment) }
 
 // The pose that a change starts from and replaces. Between poses, only order and sleeves can
 // change.
 pub live pose = @draft.act.stack(nearest_cue(@moment))
 
-pub live has_fallen = @ruling is some(:tumbled)
 pub live can_undo = @draft.can_undo()
-
-// What's saved for the still scene of the pose on show.
-pub live best_pose: Stack? = if @cue is none {
-  none
-} else {
-  savings.progress.bests.get(picture.scene)?.stack
-}
-
-tested claim if @level is :still(_) { @moment == 0 and @act == Act(picture.stack) }
-
-// A performance is of this routine and these poses, and each moment fares just as it's rehearsed.
-tested claim if @performance is some(latest) {
-  @level == :moving(latest.routine)
-    and latest.act == @act
-    and (@moment > latest.moment()
-      or latest.played[@moment]
-        == Glimpse { is_steady: picture.balance.is_steady(), finding: picture.finding })
-}
 
 fn first_draft() -> Draft {
   first = Level.still(savings.progress.unpassed() else Scene.queue)
   Draft(first, savings.starting_act(first))
 }
 
+// A performance moves on by this too, so it doesn't go back to posing.
+pub fn show(next: MomentNumber) { @moment = next }
+
 fn with_pose(next: Stack) -> Act { @level.with_pose(@draft.act, nearest_cue(@moment), next) }
 
 // Shows a pose as part of a drag, which ends with `change` or `cancel_preview`.
 pub fn preview(next: Stack) {
   @previewed = next
-  notice_change()
+  interview.notice_change(@level, @act)
 }
 
 pub fn cancel_preview() { @previewed = none }
@@ -84,15 +50,7 @@ pub fn cancel_preview() { @previewed = none }
 fn revise(make_change: fn(edit Draft)) {
   make_change(edit @draft)
   @previewed = none
-  notice_change()
-}
-
-fn notice_change() {
-  if @performance is some(latest) and (latest.act != @act or @level != :moving(latest.routine)) {
-    @performance = none
-  }
-
-  resume()
+  interview.notice_change(@level, @act)
 }
 
 // A change stops any performance, so it counts as made on the pose at this moment, if there is one.
@@ -114,57 +72,15 @@ pub fn step_back() {
 
 // After a performance, all three poses are kept.
 pub fn climb_back() {
-  if @phase is :performed(_) { return resume() }
+  if interview.has_performed { return interview.resume() }
 
   fallen = @cue else return
   revise(it => it.climb_back(fallen))
 }
 
-pub fn show(next: MomentNumber) { @moment = next }
-
-pub fn topple() { @phase = :judged(:tumbled) }
-
-pub fn face_banker() {
-  match @level {
-    :still(still) => {
-      @phase = :judged(picture.prospect)
-      if picture.prospect is :approved(stars) {
-        savings.record(still, Best { stars, stack: picture.stack })
-      }
-    }
-    :moving(routine) => follow(Performance(routine, @act))
-  }
-}
-
-// Plays the next moment, or gives the verdict once the last has been seen.
-pub fn play_on() {
-  if not @is_performing { return }
-
-  var next = @performance else panic("a change stops a performance before it drops it")
-  if next.is_over() { return conclude(next) }
-
-  next.advance()
-  follow(next)
-}
-
-fn follow(take latest: Performance) {
-  @performance = latest
-  @moment = latest.moment()
-  @phase = :performing
-  if latest.has_tumbled() { conclude(latest) }
-}
-
-fn conclude(whole: Performance) {
-  outcome = whole.outcome()
-  @moment = outcome.moment
-  @phase = :performed(outcome.verdict)
-  if outcome.verdict is :approved(_) { savings.record_routine(whole) }
-}
-
-pub fn resume() { @phase = :posing }
-
+// Here too, all three poses are kept after a performance.
 pub fn leave() {
-  if @phase is :performed(_) { return }
+  if interview.has_performed { return }
 
   shown = @cue
   revise(it => it.leave(shown))

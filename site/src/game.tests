@@ -4,7 +4,7 @@ import ./driver {
   coat, coat_in, dotted_line, gap, gauge, heading, is_waving, lean_and_hips, open_saved, points_of,
   pull, solve, speech, stamp, waving,
 }
-import ./rules/progress { Progress }
+import ./rules/progress { Best, Progress }
 import ./rules/solutions { solved }
 import ./rules/vector { at }
 import ./rules/disguise

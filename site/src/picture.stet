@@ -1,6 +1,8 @@
 // All that's worked out from the moment on show: the children, their coat, the adult, and how they
 // compare.
 import ./game
+import ./interview
+import ./rules/act { Act }
 import ./rules/balance { Balance }
 import ./rules/disguise
 import ./rules/inspection { Figure }
@@ -31,6 +33,8 @@ tested claim @skeleton == Skeleton(@stack) and @outfit == disguise.dress(@stack)
 tested claim @finding
   == inspection.inspect(Silhouette(@outfit), Figure(game.level.posture(game.moment)))
 
-tested claim if game.ruling is some(verdict) {
+tested claim if interview.ruling is some(verdict) {
   verdict == judge(game.level.stands(@stack), @finding?.centimeters() else 0, game.level.standard())
 }
+
+tested claim if game.level is :still(_) { game.moment == 0 and game.act == Act(@stack) }

@@ -1,7 +1,7 @@
 // A few noises for the verdicts, made as they're needed.
 import browser
 import storage
-import ./game
+import ./interview
 import ./rules/verdict { Verdict }
 
 // These match the moments when the style sheet brings the stamp down.
@@ -17,9 +17,9 @@ var audio: AudioContext? = none
 pub fn toggle() { @muted.set(not @is_muted) }
 
 task accompany {
-  restart on game.ruling
+  restart on interview.ruling
 
-  verdict = game.ruling else return
+  verdict = interview.ruling else return
   if not @is_muted {
     for note in tune(verdict) { play(note) }
   }

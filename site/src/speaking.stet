@@ -1,5 +1,5 @@
 // Keeps time for the banker's remarks, whose words may be up to a second behind the picture.
-import ./game
+import ./interview
 import ./picture
 import ./rules/pacing { Sight, Speaker }
 import ./rules/remarks { remark_on }
@@ -7,7 +7,7 @@ import ./visiting
 
 live sight = Sight {
   visit: visiting.visits,
-  ruling: game.ruling,
+  ruling: interview.ruling,
   remark: picture.finding.map(finding => remark_on(finding, picture.standard)),
 }
 
@@ -29,6 +29,6 @@ task keep_up {
 
     // A second is just five moments, so the next one may be due now too. It goes first, or he'd
     // speak of a picture that's gone before his words are drawn.
-    if game.is_performing { await sleep(0ms) }
+    if interview.is_performing { await sleep(0ms) }
   }
 }

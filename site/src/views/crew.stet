@@ -5,6 +5,7 @@ import widgets/tabs
 import ../commands
 import ../dragging
 import ../game
+import ../interview
 import ../picture
 import ../rules/children { Child }
 import ../rules/pose { Joint, Side }
@@ -15,7 +16,7 @@ pub view Crew() {
   // This is none for the first tab, which is about the whole stack.
   var chosen: Child? = none
 
-  <div class="crew" inert={game.has_fallen} on.mount={dragging.watch_controls(element)}>
+  <div class="crew" inert={interview.has_fallen} on.mount={dragging.watch_controls(element)}>
     <tabs.Tabs
       id="crew"
       aria-label="Controls"

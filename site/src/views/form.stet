@@ -3,6 +3,7 @@ import icons { Icon }
 import ../commands
 import ../game
 import ../hint
+import ../interview
 import ../rules/routines { Routine }
 import ../rules/scenes { Scene }
 import ../savings
@@ -52,29 +53,29 @@ view MainButton(on.finish) {
 
   // Fallen children's controls are inert, so they'd drop the focus. It's left alone anywhere else.
   task catch_focus {
-    run while game.has_fallen
+    run while interview.has_fallen
 
     controls = Window.find(".crew input, .crew button, .timeline input", "id")
     if controls.any(((_, has_focus)) => has_focus) { Window.focus("go-on") }
   }
 
   fn go_on() {
-    match game.ruling {
-      none => commands.run(if game.is_performing { :stop } else { :face_banker })
+    match interview.ruling {
+      none => commands.run(if interview.is_performing { :stop } else { :face_banker })
       some(:approved(_)) => if @next is some(level) {
         commands.run(:open(level))
       } else {
         on.finish()
       }
-      some(:refused) => game.resume()
+      some(:refused) => interview.resume()
       some(:tumbled) => commands.run(:climb_back)
     }
   }
 
   // The second half of a double click would dismiss the verdict before anyone had seen it.
   <button id="go-on" class="primary main" on.click={if event.click_count < 2 { go_on() }}>
-    match game.ruling {
-      none => if game.is_performing { "Stop" } else { "Face the banker" }
+    match interview.ruling {
+      none => if interview.is_performing { "Stop" } else { "Face the banker" }
       some(:approved(_)) => if @next is none { "See the offer" } else { "Next scene" }
       some(:refused) => "Try again"
       some(:tumbled) => "Climb back up"

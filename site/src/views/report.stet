@@ -1,5 +1,5 @@
 // The two silhouettes side by side, and how many stars the gap between them is worth.
-import ../game
+import ../interview
 import ../picture
 import ../rules/outfit { Piece }
 import ./clothes { Shadow }
@@ -17,7 +17,7 @@ pub view Report() {
       <figcaption>"He expects"</figcaption>
     </figure>
     <figure class="seen">
-      if game.has_fallen {
+      if interview.has_fallen {
         <p class="nobody">"Three children"</p>
       } else {
         <Portrait pieces={picture.silhouette.pieces} label="Your silhouette"/>
@@ -28,7 +28,7 @@ pub view Report() {
       <p class="gap">
         "Widest gap "
         <b>
-          if game.has_fallen { "–" } else { "{picture.gap} cm" }
+          if interview.has_fallen { "–" } else { "{picture.gap} cm" }
         </b>
       </p>
       <ul>

@@ -1,10 +1,10 @@
 // What the banker says, and how he looks as he says it.
-import ../game
+import ../interview
 import ../picture
 import ../speaking
 import ./banker { Head, Manner }
 
-pub live manner = if game.has_fallen {
+pub live manner = if interview.has_fallen {
   Manner.astonished
 } else if picture.gap <= picture.standard.three_stars {
   Manner.satisfied
@@ -15,7 +15,7 @@ pub live manner = if game.has_fallen {
 }
 
 // The banker watches the place that differs most, even while his remark on it waits.
-live watched_height = if game.has_fallen {
+live watched_height = if interview.has_fallen {
   0.0
 } else {
   picture.finding?.difference.gap().stray.point().y else 170.0
@@ -25,7 +25,12 @@ pub live gaze = ((@watched_height - 140.0) / 100.0).clamp(-1.0, 1.0)
 
 // A screen reader waits for the closing remark, since it couldn't keep up with a performance.
 pub view Speech() {
-  <p class="speech" role="status" aria-label="Mr. Farthing says" aria-busy={game.is_performing}>
+  <p
+    class="speech"
+    role="status"
+    aria-label="Mr. Farthing says"
+    aria-busy={interview.is_performing}
+  >
     <svg class="speaker" viewBox="-19 -34 36 37" aria-hidden="true">
       <g transform="scale(1 -1)"><Head manner={@manner} gaze={@gaze}/></g>
     </svg>

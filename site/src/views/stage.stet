@@ -2,6 +2,7 @@
 import ../dragging
 import ../game
 import ../hint
+import ../interview
 import ../picture
 import ../rules/moments { angle_at }
 import ../rules/vector { Vector, at }
@@ -41,7 +42,9 @@ pub view Stage() {
           viewBox="{left} {-top} {width} {height}"
           role="img"
           aria-label="The bank"
-          class.pointing={dragging.lit is not none and game.cue is not none and not game.has_fallen}
+          class.pointing={
+            dragging.lit is not none and game.cue is not none and not interview.has_fallen
+          }
           class.dragging={dragging.is_dragging}
           on.pointerdown={dragging.press(event, in_room(event))}
           on.pointermove={dragging.move(event, in_room(event))}
@@ -56,15 +59,15 @@ pub view Stage() {
               <Counter scene={picture.scene}/>
             </g>
             <Props scene={picture.scene}/>
-            if game.has_fallen { <Heap/> } else { <Applicant/> }
+            if interview.has_fallen { <Heap/> } else { <Applicant/> }
           </g>
         </svg>
-        if game.ruling is some(verdict) { <Stamp verdict={verdict}/> }
+        if interview.ruling is some(verdict) { <Stamp verdict={verdict}/> }
       </div>
       if game.level is :moving(routine) { <Timeline routine={routine}/> }
       <Speech/>
     </div>
-    if hint.is_on and not game.has_fallen {
+    if hint.is_on and not interview.has_fallen {
       <p class="whisper" role="status"><b>"Psst! "</b>{game.level.hint()}</p>
     }
   </div>

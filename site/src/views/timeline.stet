@@ -3,13 +3,14 @@ import browser
 import ../commands
 import ../dragging
 import ../game
+import ../interview
 import ../picture
 import ../rules/moments { Cue, cue_at, last_moment }
 import ../rules/routines { Routine }
 import ../rules/verdict { Verdict }
 
 pub view Timeline(routine: Routine) {
-  live doing = if game.is_performing {
+  live doing = if interview.is_performing {
     "performing"
   } else if game.cue is none {
     "between poses"
@@ -23,7 +24,7 @@ pub view Timeline(routine: Routine) {
       <ol aria-label="How each moment fared">
         for moment in 0..=last_moment {
           <li class.cue={cue_at(moment) is not none}>
-            if game.performance?.played.get(moment) is some(glimpse) {
+            if interview.performance?.played.get(moment) is some(glimpse) {
               <Mark moment={moment} verdict={glimpse.verdict()}/>
             }
           </li>
@@ -50,7 +51,11 @@ pub view Timeline(routine: Routine) {
         </button>
       }
     </div>
-    <button class="small best" disabled={game.best_pose is none} on.click={commands.run(:use_best)}>
+    <button
+      class="small best"
+      disabled={commands.best_pose is none}
+      on.click={commands.run(:use_best)}
+    >
       "Use my best"
     </button>
   </div>
