@@ -36,7 +36,7 @@ pub live keys = [
   Command { id: Action.let_go, label: "Cancel a drag", keys: chord("escape") },
   Command { id: Action.stop, label: "Stop a performance", keys: chord("escape") },
 ].filter(command => match command.id {
-  :let_go => dragging.is_dragging
+  :let_go => dragging.is_under_way
   :stop => interview.is_performing
   else => true
 })
@@ -50,7 +50,7 @@ pub live best_pose: Stack? = if game.cue is none {
 
 // A drag that's under way would go on from a stack that's no longer there, so it's put back first.
 pub fn run(wanted: Action) {
-  was_dragging = dragging.is_dragging
+  was_dragging = dragging.is_under_way
   dragging.cancel()
   match wanted {
     :open(level) => visiting.open(level)

@@ -1,9 +1,10 @@
 // Gravity. A stack that's off balance teeters for a moment once nobody is holding it, and then
 // falls. Between a routine's poses it doesn't.
-import ./dragging
+import ./controls
 import ./game
 import ./interview
 import ./picture
+import ./pulling
 import ./seating
 
 const time_to_rescue = 1800ms
@@ -12,7 +13,8 @@ const fall_milliseconds = 850.0
 // This runs from 0 to 1 as the children fall.
 pub var progress = 0.0
 
-pub live is_held_up = dragging.is_holding or seating.is_row_lifted
+// Whatever the player has hold of keeps the stack up, whether or not it has moved.
+pub live is_held_up = pulling.has_grip or controls.are_pressed or seating.is_row_lifted
 
 pub live is_teetering = interview.is_posing
   and game.cue is not none

@@ -3,20 +3,27 @@ import browser
 import extra/sortable
 import widgets/tabs
 import ../commands
-import ../dragging
+import ../controls
 import ../game
 import ../interview
 import ../picture
 import ../rules/children { Child }
 import ../rules/pose { Joint, Side }
 import ../seating
+import ../sliding
 import ./kids { Face }
+
+// A slider is settled before its pointer stops holding the stack up.
+fn watch(panel: HTMLElement) {
+  sliding.watch(panel)
+  controls.watch(panel)
+}
 
 pub view Crew() {
   // This is none for the first tab, which is about the whole stack.
   var chosen: Child? = none
 
-  <div class="crew" inert={interview.has_fallen} on.mount={dragging.watch_controls(element)}>
+  <div class="crew" inert={interview.has_fallen} on.mount={watch(element)}>
     <tabs.Tabs
       id="crew"
       aria-label="Controls"
@@ -101,7 +108,7 @@ view Sliders(child: Child) {
     for joint in Joint.all {
       words = joint_label(joint, @tier != :bottom) else continue
       degrees = picture.stack.pose(@tier).angle(joint)
-      thumb = dragging.thumb(@tier, joint) else degrees
+      thumb = sliding.thumb(@tier, joint) else degrees
       <label class.whole={joint == :lean}>
         <span>{words}<output aria-hidden="true">"{degrees}°"</output></span>
         <input
@@ -111,8 +118,8 @@ view Sliders(child: Child) {
           max={joint.high}
           value={thumb}
           disabled={game.cue is none}
-          on.pointerdown={dragging.press_slider(event, @tier, joint)}
-          on.input={dragging.slide(@tier, joint, value)}
+          on.pointerdown={sliding.press(event, @tier, joint)}
+          on.input={sliding.slide(@tier, joint, value)}
         />
       </label>
     }

@@ -55,8 +55,8 @@ view MainButton(on.finish) {
   task catch_focus {
     run while interview.has_fallen
 
-    controls = Window.find(".crew input, .crew button, .timeline input", "id")
-    if controls.any(((_, has_focus)) => has_focus) { Window.focus("go-on") }
+    found = Window.find(".crew input, .crew button, .timeline input", "id")
+    if found.any(((_, has_focus)) => has_focus) { Window.focus("go-on") }
   }
 
   fn go_on() {

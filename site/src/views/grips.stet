@@ -1,9 +1,9 @@
 // The dots that show what can be dragged, and the name of the one that's under the pointer, or
 // that the hint blames.
-import ../dragging
 import ../falling
 import ../hint
 import ../picture
+import ../pulling
 import ../rules/handles { Handle }
 import ../rules/skeleton { head_radius }
 import ./paths
@@ -30,7 +30,7 @@ pub view Grips() {
       }
     </g>
   }
-  if dragging.lit is some(handle) {
+  if pulling.lit is some(handle) {
     <Highlight handle={handle}/>
   } else if @blamed is some(handle) {
     // A head's name would hide the ruler's label, when the lump is its hat.

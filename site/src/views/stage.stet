@@ -4,6 +4,7 @@ import ../game
 import ../hint
 import ../interview
 import ../picture
+import ../pulling
 import ../rules/moments { angle_at }
 import ../rules/vector { Vector, at }
 import ./applicant { Applicant }
@@ -43,14 +44,14 @@ pub view Stage() {
           role="img"
           aria-label="The bank"
           class.pointing={
-            dragging.lit is not none and game.cue is not none and not interview.has_fallen
+            pulling.lit is not none and game.cue is not none and not interview.has_fallen
           }
-          class.dragging={dragging.is_dragging}
-          on.pointerdown={dragging.press(event, in_room(event))}
-          on.pointermove={dragging.move(event, in_room(event))}
-          on.pointerup={dragging.release(event)}
-          on.pointercancel={dragging.interrupt(event)}
-          on.pointerleave={dragging.leave()}
+          class.dragging={dragging.is_under_way}
+          on.pointerdown={pulling.press(event, in_room(event))}
+          on.pointermove={pulling.move(event, in_room(event))}
+          on.pointerup={pulling.release(event)}
+          on.pointercancel={pulling.interrupt(event)}
+          on.pointerleave={pulling.leave()}
         >
           <g transform="scale(1 -1)">
             <Hall/>

@@ -1,7 +1,7 @@
 // A routine's 21 moments, under the picture, and how each fared when it was last performed.
 import browser
 import ../commands
-import ../dragging
+import ../controls
 import ../game
 import ../interview
 import ../picture
@@ -20,7 +20,7 @@ pub view Timeline(routine: Routine) {
 
   <div class="timeline">
     <p class="now"><b>"Moment {game.moment}"</b>" " <span>{@doing}</span></p>
-    <div class="track" on.mount={dragging.watch_controls(element)}>
+    <div class="track" on.mount={controls.watch(element)}>
       <ol aria-label="How each moment fared">
         for moment in 0..=last_moment {
           <li class.cue={cue_at(moment) is not none}>
