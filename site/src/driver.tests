@@ -45,8 +45,11 @@ pub fn lean_and_hips(tab: BrowserTab) -> List<Text> {
   ["Lean", "Near hip", "Far hip"].map(slider => tab.value(slider))
 }
 
-// Where Otis's near hand starts, and where it's drawn now.
+// Where Otis's near hand starts.
 pub const waving = at(46.3, 136.0)
+
+// Where it's out of sight.
+pub const tucked = at(4.0, 90.0)
 
 pub fn otis_arm(tab: BrowserTab) -> List<Vector> {
   points_of(tab, ".near-arm.child-otis .arm .paint")

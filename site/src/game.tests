@@ -2,7 +2,7 @@ import json
 import test_tabs { css, open_tab, role, wait }
 import ./driver {
   coat, coat_in, dotted_line, gap, gauge, heading, is_waving, lean_and_hips, open_saved, points_of,
-  pull, solve, speech, stamp, waving,
+  pull, solve, speech, stamp, tucked, waving,
 }
 import ./rules/progress { Best, Progress }
 import ./rules/solutions { solved }
@@ -67,14 +67,14 @@ test "a double click doesn't skip the verdict" {
 
 test "each scene keeps its pose, and Undo doesn't reach into another" {
   tab = open_tab("/")
-  pull(tab, waving, at(4.0, 90.0))
+  pull(tab, waving, tucked)
   wait(1s)
-  tucked = speech(tab)
+  said = speech(tab)
   tab.click("The bow")
   expect heading(tab) == "The bow" and tab.is_visible("Scene 3 of 7")
-  expect tab.is_disabled("Undo") and speech(tab) != tucked
+  expect tab.is_disabled("Undo") and speech(tab) != said
   tab.click("The queue")
-  expect speech(tab) == tucked
+  expect speech(tab) == said
 }
 
 test "the small silhouettes are the coat's and the adult's" {

@@ -1,5 +1,7 @@
 import test_tabs { css, open_tab, role }
-import ../driver { go_to, lift_row, lit, open_greeting, point_at, point_at_lean, pull, waving }
+import ../driver {
+  go_to, lift_row, lit, open_greeting, point_at, point_at_lean, pull, tucked, waving,
+}
 import ../rules/vector { at }
 
 with test_tabs
@@ -7,7 +9,7 @@ with test_tabs
 test "while Hint is on, the dot nearest a lump is lit and named" {
   tab = open_tab("/")
   expect lit(tab) == ["Otis’s near hand"] and tab.count(css(".pointing")) == 0
-  pull(tab, waving, at(4.0, 90.0))
+  pull(tab, waving, tucked)
   tab.hover(css("h1"))
   expect lit(tab) == ["Maud’s far hand"]
   tab.click("Hint")
