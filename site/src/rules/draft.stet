@@ -6,22 +6,40 @@ import ./moments { Cue }
 import ./pose { Joint }
 import ./stack { Stack, Tier, have_one_cast }
 
-// A step of Undo, which began at `before` with `cue` on show. `bent` has the joints that its
-// changes bent there, if each bent just the same ones, as when a key nudges a slider.
-data Step { before: Act, cue: Cue?, is_one_change: Bool, bent: List<(Tier, Joint)>? }
+type Joints = List<(Tier, Joint)>
+
+// What the player did in one step of Undo. `bent` has the joints that it bent on the pose on show.
+type Move =
+  | one_change(bent: Joints)
+  // Each of several changes bent just the same joints, as when a key nudges a slider.
+  | nudges(bent: Joints)
+  | mixed_changes
+
+fn Move.followed_by(self, take next: Joints) -> Move {
+  match self {
+    :one_change(bent) | :nudges(bent) if bent == next => :nudges(next)
+    else => :mixed_changes
+  }
+}
+
+// A step of Undo, which began at `before` with `cue` on show.
+data Step { before: Act, cue: Cue?, move: Move }
 
 pub type Draft {
   pub readonly level: Level,
   pub readonly act: Act,
+
+  // A History can only push and pop. The latest step is kept out of it, since changes may still
+  // join that one, and getting up and leaving have to look at it.
   latest: Step? = none,
   earlier: undo.History<Step>,
 
-  // More changes may join the latest step, since nothing has been undone after it.
-  is_open: Bool = false,
+  // The last thing that happened was a change, and not an Undo or the opening of the level.
+  has_just_changed: Bool = false,
 }
 
 pub fn Draft.new(level: Level, take act: Act) -> Draft {
-  claim not result.is_open
+  claim not result.has_just_changed
 
   Draft { level, act, earlier: undo.History<Step>.new() }
 }
@@ -35,21 +53,25 @@ fn Draft.stands(self, cue: Cue) -> Bool { @level.stands(@act.stack(cue)) }
 pub fn Draft.change(edit self, take next: Act, cue: Cue?) {
   if next == @act { return }
 
-  bent = cue.map(shown => joints_bent(@act.stack(shown), next.stack(shown)))
-  is_rescue = @is_open and cue is some(shown) and @latest?.cue == cue and not @stands(shown)
+  is_rescue =
+    @has_just_changed and cue is some(shown) and @latest?.cue == cue and not @stands(shown)
+  bent = cue.map(shown => joints_bent(@act.stack(shown), next.stack(shown))) else []
   if is_rescue and edit @latest is some(step) {
-    step.is_one_change = false
-    if step.bent != bent { step.bent = none }
+    step.move = step.move.followed_by(bent)
+    @act = next
   } else {
-    if @latest is some(step) { @earlier.record(step) }
-    @latest = Step { before: @act, cue, is_one_change: true, bent }
+    @begin_step(next, cue, bent)
   }
+}
 
-  @is_open = true
+fn Draft.begin_step(edit self, take next: Act, cue: Cue?, take bent: Joints) {
+  if @latest is some(step) { @earlier.record(step) }
+  @latest = Step { before: @act, cue, move: :one_change(bent) }
+  @has_just_changed = true
   @act = next
 }
 
-fn joints_bent(before: Stack, after: Stack) -> List<(Tier, Joint)> {
+fn joints_bent(before: Stack, after: Stack) -> Joints {
   var bent = List<(Tier, Joint)>()
   for tier in Tier.all {
     (from, to) = (before.pose(tier), after.pose(tier))
@@ -62,37 +84,56 @@ fn joints_bent(before: Stack, after: Stack) -> List<(Tier, Joint)> {
 }
 
 pub fn Draft.step_back(edit self) {
-  claim if old @can_undo() { not @is_open }
+  claim if old @can_undo() { not @has_just_changed }
 
   var step = @latest.take() else return
   @act = step.before
-  @is_open = false
+  @has_just_changed = false
   if @earlier.undo(edit step) { @latest = step }
 }
 
-// Takes back the move that toppled a pose. If other changes have come since, that pose alone gets
-// the last angles that stand, as a step of its own.
+// Getting up and leaving may each take back the step that toppled a pose. In a still scene they
+// always do. In a routine, leaving is the stricter, since Undo isn't kept for the next visit, and
+// nobody sees what it takes.
+type Occasion = getting_up | leaving
+
+fn Draft.takes_back_latest(self, occasion: Occasion, toppled: Cue) -> Bool {
+  if @level is :still(_) { return true }
+
+  step = @latest else return false
+  may_go = match (occasion, step.move) {
+    (:getting_up, :one_change(_)) => true
+    (:getting_up, :nudges(_)) => agree_but_for(toppled, step.before, @act)
+    (:leaving, :one_change(_)) => @has_just_changed
+    (:leaving, :nudges(_)) | (_, :mixed_changes) => false
+  }
+
+  may_go and @level.stands(step.before.stack(toppled))
+}
+
+// The children have to stand afterward. So if the latest step stays, the fallen pose alone gets the
+// last angles that stand, as a step of its own.
 pub fn Draft.climb_back(edit self, fallen: Cue) {
   claim @level is :still(_)
     or agree_but_for(fallen, old @act, @act)
     or (old @latest is some(step)
-      and step.is_one_change
+      and step.move is :one_change(_)
       and @act == step.before
       and @level.stands(@act.stack(fallen)))
 
-  if @level is :still(_) or @is_toppled_by_last_move(fallen) { return @step_back() }
+  if @takes_back_latest(:getting_up, fallen) { return @step_back() }
 
   var next = copy @act
   next.set(fallen, @last_standing(fallen))
-  @is_open = false
-  @change(next, fallen)
+  @begin_step(next, fallen, joints_bent(@act.stack(fallen), next.stack(fallen)))
 }
 
-// The latest step is a single move, and the pose stood before it.
-fn Draft.is_toppled_by_last_move(self, fallen: Cue) -> Bool {
-  step = @latest else return false
-  is_nudging = step.bent is not none and agree_but_for(fallen, step.before, @act)
-  (step.is_one_change or is_nudging) and @level.stands(step.before.stack(fallen))
+// If the latest step stays, the pose is left off balance.
+pub fn Draft.leave(edit self, shown: Cue?) {
+  claim if @level is :moving(_) and not old @has_just_changed { @act == old @act }
+
+  cue = shown else return
+  if not @stands(cue) and @takes_back_latest(:leaving, cue) { @step_back() }
 }
 
 // The latest angles of a pose that stand with the order as it is now, or else its opening ones.
@@ -107,19 +148,6 @@ fn Draft.last_standing(self, cue: Cue) -> Stack {
   }
 
   @act.stack(cue).posed_like(@level.opening().stack(cue))
-}
-
-// The act is kept for the next visit, but Undo isn't, so whatever this takes back is gone for good.
-// In a routine, that's only ever the one change that has just toppled the pose on show.
-pub fn Draft.leave(edit self, shown: Cue?) {
-  claim if @level is :moving(_) and not old @is_open { @act == old @act }
-
-  cue = shown else return
-  is_just_made = @is_open and @latest is some(step) and step.is_one_change
-  if not @stands(cue)
-      and (@level is :still(_) or (is_just_made and @is_toppled_by_last_move(cue))) {
-    @step_back()
-  }
 }
 
 // The order, the sleeves and the other two poses are the same.
