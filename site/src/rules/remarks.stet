@@ -1,34 +1,28 @@
 // What the banker says. Each remark names the one place that he's found to differ most.
 import ./adult { Place }
 import ./inspection { Finding }
-import ./verdict { Standard }
+import ./verdict { Fit, Standard }
 
 // A remark is in three parts, so that no wording can leave its place out.
 pub data Remark { opening: Text, place: Place, closing: Text }
 
-pub fn Remark.text(self) -> Text { "{@opening} {@place.name}{@closing}" }
+// These run together into the sentence. The middle one is the place, which he stresses.
+pub fn Remark.phrases(self) -> [Text; 3] { ["{@opening} ", @place.name, @closing] }
 
 pub fn remark_on(finding: Finding, standard: Standard) -> Remark {
   claim result.place == finding.place
 
-  (opening, closing) = wording(finding, standard)
+  fit = standard.fit(finding.centimeters())
+  (opening, closing) = wording(fit, finding.difference is :lump(_), finding.place)
   Remark { opening, place: finding.place, closing }
 }
 
-fn wording(finding: Finding, standard: Standard) -> (Str, Str) {
-  is_lump = finding.difference is :lump(_)
-  gap = finding.centimeters()
-  if gap <= standard.three_stars {
-    ("Impeccable. If pressed, I might mention your", ", but I shan’t be pressed.")
-  } else if gap <= standard.one_star and is_lump {
-    ("A little full about your", ". Still, we’ve all had large lunches.")
-  } else if gap <= standard.one_star {
-    ("A little slack about your", ". Still, tailors aren’t what they were.")
-  } else if is_lump {
-    about_lump(finding.place)
-  } else {
-    about_hollow(finding.place)
-  }
+table wording(fit: Fit, is_lump: Bool, place: Place) -> (Str, Str) {
+  :impeccable | _     | _ => ("Impeccable. If pressed, I might mention your", ", but I shan’t be pressed.")
+  :passable   | true  | _ => ("A little full about your", ". Still, we’ve all had large lunches.")
+  :passable   | false | _ => ("A little slack about your", ". Still, tailors aren’t what they were.")
+  :poor       | true  | _ => about_lump(place)
+  :poor       | false | _ => about_hollow(place)
 }
 
 table about_lump(place: Place) -> (Str, Str) {

@@ -3,7 +3,7 @@ import ./gaps { Difference, Dot, Gap, Millimeters }
 fn said_of(place: Place, is_lump: Bool, width: Millimeters, standard: Standard = :still) -> Text {
   gap = Gap { stray: Dot { x: width, y: 0 }, nearest: Dot { x: 0, y: 0 } }
   difference = if is_lump { Difference.lump(gap) } else { Difference.hollow(gap) }
-  remark_on(Finding { place, difference }, standard).text()
+  remark_on(Finding { place, difference }, standard).phrases().join("")
 }
 
 test "every remark names its own place, and no other" {

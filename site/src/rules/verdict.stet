@@ -9,6 +9,13 @@ pub table Standard | one_star: Int | two_stars: Int | three_stars: Int {
   moving           | 15            | 12             | 9
 }
 
+// What he makes of a gap, which decides both his words and his face.
+pub type Fit = impeccable | passable | poor
+
+pub fn Standard.fit(self, gap: Int) -> Fit {
+  if gap <= @three_stars { :impeccable } else if gap <= @one_star { :passable } else { :poor }
+}
+
 pub fn judge(is_steady: Bool, gap: Int, standard: Standard) -> Verdict {
   spec limits = if standard == :still { [6, 9, 12] } else { [9, 12, 15] }
   claim (result is :tumbled) == not is_steady

@@ -6,12 +6,12 @@ import ./banker { Head, Manner }
 
 pub live manner = if interview.has_fallen {
   Manner.astonished
-} else if picture.gap <= picture.standard.three_stars {
-  Manner.satisfied
-} else if picture.gap <= picture.standard.one_star {
-  Manner.doubtful
 } else {
-  Manner.suspicious
+  match picture.standard.fit(picture.gap) {
+    :impeccable => Manner.satisfied
+    :passable => Manner.doubtful
+    :poor => Manner.suspicious
+  }
 }
 
 // The banker watches the place that differs most, even while his remark on it waits.
@@ -36,9 +36,10 @@ pub view Speech() {
     </svg>
     <span>
       if speaking.remark is some(remark) {
-        "{remark.opening} "
-        <strong>{remark.place.name}</strong>
-        {remark.closing}
+        [before, place, after] = remark.phrases()
+        {before}
+        <strong>{place}</strong>
+        {after}
       } else {
         "…"
       }
