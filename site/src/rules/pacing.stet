@@ -47,27 +47,33 @@ spec fn never_waits(before: Sight, after: Sight) -> Bool {
   is_verdict or is_opening or has_got_up
 }
 
+// Each look is one of four cases, and each has its own claim.
 pub fn Speaker.look(edit self, sight: Sight, now: MonotonicTime) {
   spec wanted = called_for(sight)
-  spec is_urgent = never_waits(old @seen, sight)
   spec is_rested = now - old @began >= 1s
-  spec begins = wanted is not none and (is_urgent or (is_rested and wanted != old @last))
-  spec is_elsewhere = wanted is not none and wanted?.place != (old @last)?.place
-  claim @seen == sight
-  claim if begins { @saying == wanted and @began == now }
-  claim if not begins { @began == old @began }
-  claim if not begins {
-    if is_elsewhere { @last is none } else { @last == old @last }
+  spec may_begin = never_waits(old @seen, sight) or (is_rested and wanted != old @last)
+  spec begins = wanted is not none and may_begin
+  spec holds_back = wanted is not none and not may_begin
+  spec is_same_place = wanted?.place == (old @last)?.place
+
+  // Only beginning a remark starts the second again.
+  claim @seen == sight and @began == if begins { now } else { old @began }
+
+  // 1. A new remark begins once his second is up, or at once if it's one that never waits.
+  claim if begins { @saying == wanted }
+
+  // 2. Until then, his last one stays up while its place is the worst. After a silence, it comes
+  //    back
+  // only if it's just what he'd say now.
+  claim if holds_back and is_same_place {
+    @last == old @last and @saying == if wanted == @last { wanted } else { old @saying }
   }
 
-  claim if wanted is none or wanted == old @last { @saying == wanted }
+  // 3. If another place becomes the worst, he falls silent, and whatever he says next is new.
+  claim if holds_back and not is_same_place { @saying is none and @last is none }
 
-  // No remark is snatched away while its place is the worst, and none appears out of date.
-  claim if not is_rested and not is_urgent and old @saying is some(said) {
-    if wanted?.place == said.place { @saying == said } else { @saying is none }
-  }
-
-  claim @saying is none or @saying == old @saying or @saying == wanted
+  // 4. With nothing to remark on, as after a tumble, he's silent at once. That isn't a remark.
+  claim if wanted is none { @saying is none and @last == old @last }
 
   remark = sight.prompts()
   if remark is not none and remark?.place != @last?.place { (@saying, @last) = (none, none) }
