@@ -6,6 +6,7 @@
   --radius: 6px;
   --font-heading: "Iowan Old Style", "Palatino Linotype", Palatino, Georgia, "Liberation Serif", serif;
   --ink: #2b2420;
+  --faded-ink: #76623c;
   --paper: #fbf5e6;
   --baize: #163c33;
   --brass: #d9b25a;

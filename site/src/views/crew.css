@@ -8,7 +8,7 @@
   grid-template-columns: 1fr 3.2rem 3.2rem;
   align-items: end;
   padding: 0 0.3rem 0.25rem;
-  color: #76623c;
+  color: var(--faded-ink);
   font-size: 0.72rem;
   line-height: 1.1;
 }
@@ -20,7 +20,7 @@
 .seat svg { width: 2.3rem; }
 .who { display: grid; line-height: 1.15; }
 .who b { color: var(--shorts); }
-.who small { color: #76623c; }
+.who small { color: var(--faded-ink); }
 .sleeve { display: flex; align-items: center; justify-content: center; height: 2.4rem; cursor: pointer; }
 
 .how { margin: 0.6rem 0 0; color: #6a5630; font-size: 0.82rem; line-height: 1.35; }
@@ -32,4 +32,4 @@
 .sliders span { display: flex; justify-content: space-between; }
 .sliders input { width: 100%; height: 1.25rem; min-height: 0; margin: 0; accent-color: var(--jumper); }
 .whole { grid-column: 1 / -1; }
-output { color: #76623c; font-variant-numeric: tabular-nums; }
+output { color: var(--faded-ink); font-variant-numeric: tabular-nums; }

@@ -11,7 +11,7 @@
 }
 
 .best { grid-area: best; }
-.now { grid-area: now; display: grid; color: #76623c; font-size: 0.78rem; line-height: 1.2; }
+.now { grid-area: now; display: grid; color: var(--faded-ink); font-size: 0.78rem; line-height: 1.2; }
 .now b { color: var(--ink); font: 700 1.05rem / 1.2 var(--font-heading); white-space: nowrap; }
 
 /* The slider lies over the moments, and its thumb is a frame round one of them. */
@@ -33,7 +33,7 @@ input::-moz-range-thumb { box-sizing: border-box; width: calc(100cqw / 21); heig
 .tumbled { background: var(--ink); }
 
 .cues { grid-area: cues; display: grid; grid-template-columns: 1fr auto 1fr; justify-items: start; }
-.cues button { min-height: 1.5rem; padding: 0; color: #76623c; font-size: 0.78rem; }
+.cues button { min-height: 1.5rem; padding: 0; color: var(--faded-ink); font-size: 0.78rem; }
 .cues button:last-child { justify-self: end; }
 .cues button:hover { text-decoration: underline; }
 .cues button[aria-current="true"] { color: var(--ink); font-weight: 700; }
