@@ -23,7 +23,3 @@ text { font-family: var(--font-heading); font-weight: 700; text-anchor: middle; 
 .pages { stroke: #fbf5e6; stroke-width: 3.4; }
 .chain { fill: none; stroke: #9a7a2c; stroke-width: 1.1; stroke-dasharray: 0 1.6; stroke-linecap: round; }
 .fountain-pen { stroke: var(--ink); stroke-width: 2.2; stroke-linecap: round; }
-
-@media (max-width: 54rem) {
-  .notice { display: none; }
-}

@@ -15,13 +15,3 @@ h2 { margin: 0; font: 700 1.7rem / 1.15 var(--font-heading); }
 .request { margin-top: 0.2rem; color: var(--ink); font: italic 1.05rem / 1.3 var(--font-heading); }
 .tools { display: flex; justify-content: space-between; }
 .main { min-height: 2.75rem; font: 700 1.15rem var(--font-heading); }
-
-@media (max-width: 54rem) {
-  .form { display: contents; }
-  hgroup { order: -5; min-height: 0; }
-  h2 { font-size: 1.3rem; }
-  .count { display: none; }
-  .request { margin: 0; font-size: 1rem; }
-  .main { order: -2; }
-  .tools { order: -1; }
-}

@@ -30,27 +30,3 @@
 
 .speaker { display: none; }
 .speech strong { color: var(--alarm); }
-
-/* On a narrow screen the banker is out of the picture, and speaks from above it. His bubble keeps
-   its height, or the children would jump about under the player's finger. */
-@media (max-width: 54rem) {
-  .speech {
-    position: static;
-    translate: none;
-    order: -1;
-    display: flex;
-    align-items: center;
-    justify-content: space-between;
-    gap: 0.5rem;
-    width: auto;
-    height: calc(var(--bubble) - 0.5rem);
-    margin: 0.25rem 0;
-    padding: 0 0.6rem;
-    border-radius: 10px;
-    font-size: min(0.98rem, 4.2vw);
-    line-height: 1.15;
-  }
-
-  .speech::after { content: none; }
-  .speaker { display: block; flex: none; order: 1; width: 3rem; }
-}

@@ -32,8 +32,3 @@
 @keyframes thump {
   from { opacity: 0; scale: 1.7; }
 }
-
-@media (max-width: 54rem) {
-  .stamp { top: 6%; right: 3%; bottom: auto; font-size: min(1.1rem, 5cqw); }
-  .tumbled { top: 27%; right: 20%; }
-}

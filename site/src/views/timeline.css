@@ -37,8 +37,3 @@ input::-moz-range-thumb { box-sizing: border-box; width: calc(100cqw / 21); heig
 .cues button:last-child { justify-self: end; }
 .cues button:hover { text-decoration: underline; }
 .cues button[aria-current="true"] { color: var(--ink); font-weight: 700; }
-
-@media (max-width: 54rem) {
-  .timeline { grid-template: "now best" auto "track track" auto "cues cues" auto / 1fr auto; gap: 0.2rem 0; margin: 0; padding: 0.3rem 0 0; }
-  .now { display: block; }
-}
