@@ -1,234 +1,229 @@
 # Three Children, One Coat
 
-Maud, Otis and Pip need a mortgage. Pose them so that the coat over them has the outline of a
-respectable adult, through seven still scenes at the bank, and three routines in which they have to
-move. Mr. Farthing remarks on the most suspicious place, and a stack that's off balance tumbles out.
+This is a puzzle game for the browser. Maud, Otis and Pip need a mortgage, so you stack them under
+one coat, and pose them to have the outline of a respectable adult. Mr. Farthing, the banker,
+remarks on the most suspicious place, and a stack that's off balance tumbles out. There are seven
+still scenes, and three routines in which the children have to move.
 
-It's a web page of HTML and SVG, written in Stet. Stet's pages are experimental, and this one has
-only been tried in Chromium.
+## Pass your first scene
 
-    stet run --watch    # serves it at http://127.0.0.1:8080
-    stet test           # runs the tests, which need Chromium and Node 22.15 or later
-    stet prove          # proves the claims
-    stet release        # writes the site to site/dist
+You need Stet, and Node 22.15 or later. Run this in the project's folder:
 
-## How to play
+    stet run --watch
 
-- **Fit the blue dotted line.** Drag a dot to bend a limb, or a head to lean. Red hatching is too
-  much coat, and blue is too little. Each child also has a tab of sliders, which work by keyboard.
-- **Restack the children** by dragging their rows, and choose whose hand is in each sleeve. Otis has
-  the longest arms, and Maud the longest legs and the strongest shoulders.
-- **Keep your balance.** The gauge on the floor shows the weight over the shoes. Nobody falls while
-  you're dragging, whether it's a child, a slider or a row, and after you let go there are 1.8 seconds
-  to put things right.
-- **Face the banker.** A widest gap of up to 12 cm earns one star, 9 cm two and 6 cm three. Pass all
-  seven scenes, in any order, for an offer. The more stars, the lower its rate.
+1. Open http://127.0.0.1:8080. The game starts in the queue, with a widest gap of 28 cm. The blue
+   dotted line is the adult. Red hatching is too much coat, and blue is too little.
+2. Choose the **Otis** tab, and set **Near shoulder** to -15. The arrow keys move a slider by a
+   degree.
+3. Choose the **Maud** tab, and set **Far shoulder** to -15. The gap is now 9 cm.
+4. Press **Face the banker**. You earn two stars, and **Next scene** takes you to the handshake.
 
-Ctrl+Z undoes a move, and Escape cancels a drag. The browser keeps each scene's best pose. While Hint
-is on and nothing is hovered or held, the dot nearest a lump's ring is lit and named. On a phone, the
-banker's bubble and the picture stay in view above the sliders. A tumble moves the focus from a slider to
-"Climb back up".
+## The rules
+
+### Posing
+
+- Drag a dot to bend a limb, drag a head to lean, or use a child's sliders. A child leans up to 80°
+  either way. A shoulder swings 70° back and 180° forward, and a hip 45° back and 140° forward. An
+  elbow or a knee folds up to 150°. A rider's two legs move together.
+- Drag the children's rows to restack them, and the poses stay with the places. Otis has the longest
+  arms, and Maud has the longest legs and the strongest shoulders.
+- The near sleeve takes any child's near hand, and the far sleeve takes any child's far hand. Both
+  are sewn on just below the top child's shoulders, and stretch from there.
+- Limbs pass through each other and the furniture. Only the floor, the shoulders and the chair bear
+  weight.
+- While Hint is on and nothing is hovered or held, the dot nearest a lump's ring is lit and named.
+  No dot is lit for a hollow, or between a routine's poses.
+
+### Balance
+
+- The gauge on the floor shows the weight over the shoes. A stack that's off balance falls 1.8
+  seconds after you let go, and each change by a key on a slider starts that time again.
+- Nobody falls while you hold a child, press anywhere on the children's controls or the timeline, or
+  have a row picked up by a key or a tap.
+- A tumble moves the focus from those controls or the timeline to "Climb back up", but leaves it on
+  any other button.
+
+### Stars
+
+- The gap is the greatest distance from a point on either outline to the other figure. It's rounded
+  to whole centimeters before it's shown or judged.
+- In a still scene, a gap of up to 12 cm earns one star, 9 cm earns two and 6 cm earns three. In a
+  routine, the limits are 15, 12 and 9 cm. A tumble earns nothing.
+- Any change takes a verdict away. So does a click in the picture, unless the children have fallen.
+- Pass all seven scenes, in any order, to get an offer. The more stars they have, the lower its
+  rate. The offer also shows the routines' stars, but doesn't need them or count them.
+- The browser keeps the best stars of each scene and routine, with the poses that earned them.
+  "Apply again" asks first, and then forgets them all.
 
 ### Routines
 
 The greeting (queue, handshake, bow), the signature (queue, oath, pen) and the getaway (bow, queue,
 exit) are open from the start.
 
-- **Set three poses,** at moments 0, 10 and 20. Between them every angle of the children and the adult
-  moves evenly, to the nearest degree, with halves going to the greater number. One order and one
-  choice of sleeves serve the whole routine.
-- **Rehearse** any of the 21 moments on the timeline. Only the three poses can be bent, and only they
-  teeter and fall. Undo covers the whole routine and shows the pose that it changed, and Start over
-  resets all three. "Use my best" copies the angles saved for that pose's still scene, place by place.
-- **Face the banker,** and the moments play in about four seconds, or at once under reduced motion. The
-  children tumble at the first that's off balance. Otherwise he judges the widest gap of all, compared
-  before rounding, and the earliest on a tie. Up to 15 cm earns one star, 12 cm two and 9 cm three.
-  The timeline marks how each played moment fared, until the routine changes.
-- **Escape, any change or leaving stops a performance,** with no verdict and nothing saved. "Try again"
-  and "Climb back up" after one keep all three poses.
+- You set three poses, at moments 0, 10 and 20. Between them, every angle of the children and the
+  adult moves evenly, to the nearest degree, with halves going to the greater number. The counter
+  glides between its three places, and the props are those of the nearest pose.
+- The timeline shows any of the 21 moments, but only the three poses can be bent, teeter or fall.
+  One order and one choice of sleeves serve the whole routine, and you can change them at any
+  moment.
+- "Use my best" copies the angles that are saved for that pose's still scene, place by place. "Start
+  over" resets all three poses.
+- When you face the banker, the moments play in about four seconds, or at once under reduced motion.
+  Meanwhile nobody can be bent, and the main button says "Stop". A slow device plays them late, but
+  skips none. The children tumble at the first that's off balance. Otherwise he judges the widest
+  gap of all, compared before rounding, and the earliest on a tie.
+- "Stop", Escape, any change, moving the timeline, opening the offer or leaving stops a performance,
+  with no verdict and nothing saved. Hiding the browser's tab doesn't stop it.
+- The timeline marks each played moment with the stars that it would earn alone, × for none, or ↓
+  for a tumble. The marks stay, even after a stop, until the routine changes or you leave it.
+- After a routine, "Next scene" goes to a routine with no stars, or else to a scene with none.
 
-Each routine keeps its best stars and the poses that earned them. The offer shows those stars, but
-neither needs them nor counts them in its rate. "Apply again" forgets them too.
+### Undo, getting up and leaving
+
+Escape cancels a drag, and Undo or Ctrl+Z takes back a step. Each drag or key press is one step, but
+changes made while off balance join the move that toppled that pose. In a routine, Undo covers all
+three poses, and shows the nearest one that it changed. Leaving a scene or a routine clears its
+Undo.
+
+- In a still scene, "Climb back up" and leaving both take back the step that toppled the stack.
+- In a routine, **"Climb back up"** takes back the move that toppled the pose. Bending just the same
+  joints again, as by nudging a slider with a key, counts as part of that move. If any other changes
+  have come since, even while off balance, they're kept. Only the fallen pose then goes back, to
+  angles that stood or else to its opening ones, and Undo takes that back.
+- **Leaving** a routine is stricter. It takes back only a single change that has just toppled the
+  pose on show, with nothing changed or undone since, whether or not they have fallen yet. Otherwise
+  it changes nothing, and a pose that's left off balance falls when it's next shown.
+- After a performance, "Try again", "Climb back up" and leaving all keep the three poses.
 
 ### Mr. Farthing's remarks
 
-- **He begins a new remark at most once a second,** in still scenes, in rehearsal and in a performance,
-  with or without reduced motion. A remark is new if any word differs from the last one that he made.
-  Silence isn't a remark.
-- **A new one begins at once if that second has passed.** Otherwise it waits for the rest of it, and
-  further changes don't lengthen the wait. Nothing queues up: he then speaks of the picture as it is, so
-  he skips some moments of a performance.
-- **If another place becomes the worst before his second is up, he falls silent at once,** and his bubble
-  shows "…". He stays silent for the rest of it, even if the first place comes back. Whatever he then says
-  is new, and starts a new second. A remark stays up while its own place is still the worst.
-- **Three remarks never wait, and each starts the second again:** the one that goes with a verdict, the
-  first on opening a scene or a routine, and the first after the children get up. A tumble silences him
-  at once.
+He remarks all the time on the place with the widest gap, even when he approves. Only his words ever
+wait. The picture, the ring, the centimeters, the gauge, his face and the marks keep up with every
+change.
 
-So whenever his bubble names a place, it's the one that differs most in the picture on show, and he has
-caught up once the picture has been still for a second. The picture, the ring, the centimeters, the gauge,
-his face and the timeline's marks keep up with every change.
+- **He begins a new remark at most once a second,** even in a performance or under reduced motion. A
+  remark is new if any word differs from his last one, and silence isn't a remark. Further changes
+  don't lengthen the wait, and nothing queues up, so he then speaks of the picture as it is. If a
+  performance's next moment is due just then, he speaks of that one.
+- **A remark stays up for its second while its place is the worst.** If another place becomes the
+  worst, his bubble shows "…" for the rest of that second, even if the first place comes back.
+  Whatever he says next is new.
+- **A tumble silences him at once.**
+- **Three remarks never wait,** and each starts the second again, even if its words are the same.
+  They are the one with a verdict, the first on opening a scene or a routine, and the first after
+  the children get up, whatever ends the tumble. Loading the page and "Apply again" count as opening
+  a scene. "Start over", "Try again" and choosing the scene that's already open don't.
 
-## The rules that it keeps
+### On a phone
 
-The proofs are about the game's calculations. **For every rule below, it's only tested that the page uses
-the right pose, adult and star limits, and draws and says the answer.** Other gaps are listed with their rule.
+- His bubble and the picture stay in view above the sliders. The bubble keeps one height, and on a
+  short phone the picture shrinks to make room. Below 576 pixels high, they both scroll with the
+  page.
+- A touch on a child's slider counts once it's lifted or moves sideways. If it scrolls the page or
+  is interrupted, the pose is as it was, with nothing to undo.
+- While one finger sets a slider, a second can set another, but can't drag in the picture. Setting a
+  slider also cancels a drag that had already begun there.
 
-- **Limbs keep their lengths.**
-  - Proved: every bone has its own length, in the stack and in a tumble. Limbs stay attached, and each
-    rider sits just above the shoulders below.
-  - Only tested: that the bottom child rests on the floor.
-- **Joints keep their limits.**
-  - Proved: no joint goes past its limits, even in a tumble. The bones meet at the angles that were set,
-    and no elbow or knee folds the wrong way.
-  - Only tested: that the limits are the numbers given below, and that a drag goes where it's pulled.
-- **Each sleeve holds exactly one hand.**
-  - Proved: each child is in the stack once, and each sleeve belongs to just one of the six hands. The
-    sleeve and its glove are made from that arm.
-  - Only tested: that the cloth runs from the coat to the wrist, the glove covers that hand, and the coat
-    covers the other four.
-- **The coat comes only from the poses.**
-  - Proved: the same order, angles and sleeves always make the same coat, whichever adult is asked for.
-  - Only tested: that the cloth goes once round the children, and covers them.
-- **The remark is about the place that differs most.** The banker compares two outlines made of dots.
-  - Proved: every garment counts. He finds the widest gap between the dots, whether it's a lump or a
-    hollow, and rounds it to the nearest centimeter. His remark names the adult's end of that gap, with a
-    word that suits the garment there, so a sleeve is always the arm and never the hat. Whatever he's
-    saying, however long ago he began it, names the worst place in the last picture that he looked at.
-  - Only tested: that he looks at each change, so that this is the picture on show. That the adult's
-    shape follows his angles. That the dots trace each outline without a break, and which are hidden or
-    inside the other figure. Which part of the coat he names, such as the chest or the stomach, and that
-    his other words suit a lump or a hollow.
-- **Each remark stays up for a second, unless another place becomes the worst.**
-  - Proved: he begins a new one only once a second has passed since he began the last, apart from the three
-    that never wait. Changes don't restart that second. The remark stays up while its place is the worst,
-    and otherwise he's silent for the rest of it. Whenever he looks after it's up, he speaks of the picture
-    as it is then. A tumble silences him at once.
-  - Only tested: that he looks again as soon as the second is up. That the picture, the numbers and his
-    face don't wait for him.
-- **An unbalanced stack tumbles.**
-  - Proved: a stack is steady just when each child's load is over its support, which for a rider is the
-    shoulders below. The verdict is a tumble if it isn't steady, and otherwise has the stars that its gap earns.
-  - Only tested: where the weights are, and what the floor and the chair support. That the stack falls
-    1.8 seconds after it's let go, and never during a drag.
-- **A later try never costs you stars.**
-  - Proved: recording a try or a performance keeps the better result with its poses, and changes no other
-    scene or routine. The code that forgets everything runs only after a yes in a dialog.
-  - Only tested: that a still scene records the stars that its pose earned. That the browser saves just
-    what was recorded, that an old save still opens, and that the dialog is the one for "Apply again".
-  - Stars can still be lost in storage. If the browser can't save, the page warns, and new stars last until
-    a reload. If a save is damaged, as by one pose past its limits, the page opens with no stars and no
-    warning. The version from before routines drops their stars when it saves.
-- **A routine moves evenly.**
-  - Proved: at every moment, each angle of the children and the adult is the nearest degree to an even
-    movement. Order and sleeves never change, and the first four rules above hold throughout.
-  - Only tested: which three scenes each routine has, that only the three poses can be bent, and what
-    Undo and "Use my best" do.
-- **Getting up or leaving never takes back later work on a routine's other poses.**
-  - Proved: getting up after a change keeps the order, the sleeves and the other two poses, unless it takes
-    back just that change, and the fallen pose stood before it. Leaving changes nothing, unless it takes
-    back just the player's last change, and that toppled the pose on show.
-  - Only tested: that getting up keeps later work after an Undo too. That the children then stand, that Undo
-    takes back the climb, and that a move that has just toppled them does get taken back.
-- **A routine earns stars only if all 21 moments stand.**
-  - Proved: the moments are played in order, and none is skipped. The first that's off balance is a tumble,
-    and nothing is recorded. If all stand, the stars go by the widest gap before rounding, the earliest on a tie.
-  - Only tested: that each moment's balance and gap come from its own pose and adult, and that a stopped
-    performance saves nothing.
-- **A rehearsed moment is the one that's performed.**
-  - Proved: how a performed moment fares depends only on the routine, its three poses and the moment's
-    number, so a slow device can't change it.
-  - Only tested: that rehearsal gives the same picture, gap and remark, and that a performance takes about
-    four seconds.
+## What is proved, and what is only tested
 
-Lengths and angles are proved to within rounding, from a table of 360 directions that the build checks. A
-proof says nothing of code that crashes or never ends. The one about saying yes relies on Stet's
-experimental model of a page.
+The proofs are about the game's calculations. **It's only tested that the page gives them the right
+pose, adult and star limits, and that it draws and says their answers.** Any rule above that isn't
+called proved here is at most tested.
 
-The `tested claim`s in game.stet, speaking.stet and dragging.stet aren't proved. In tests and development
-builds, they check after each event that the gap, the verdict and the place that he names belong to the pose
-on show, and that Undo knows of every finished drag. Other tests show that every scene and routine can earn
-three stars.
+- **Limbs.** It's proved that every bone keeps its length, in a tumble too, that limbs stay
+  attached, and that each rider sits just above the shoulders below. It's only tested that the
+  bottom child rests on the floor.
+- **Joints.** It's proved that no joint passes its limits, even in a tumble, that bones meet at the
+  angles that were set, and that no elbow or knee folds the wrong way. The limits' numbers, and that
+  a drag goes where it's pulled, are only tested.
+- **Sleeves.** It's proved that each child is in the stack once, and that each sleeve and its glove
+  are made from the arm of exactly one of the six hands. It's only tested that the cloth runs from
+  the coat to the wrist, that the glove covers that hand, and that the coat covers the other four.
+- **The coat.** It's proved that the same order, angles and sleeves always make the same coat,
+  whichever adult is asked for. It's only tested that the cloth goes once round the children, and
+  covers them.
+- **The worst place.** It's proved that he counts every garment, finds the widest gap between the
+  outlines' dots, and rounds it to the nearest centimeter. His remark is proved to name the adult's
+  end of that gap, with a word that suits the garment there. It's only tested that the adult's shape
+  follows his angles, that the dots trace each outline without a break, and which of them are hidden
+  or inside the other figure. So are the part of the coat that he names, and that his other words
+  suit a lump or a hollow.
+- **His pace.** The four rules of his remarks are proved for each time that he looks at the picture,
+  and so is that he only ever names the worst place in the last one that he saw. It's only tested
+  that he looks at every change, and again when his second is up, after any moment that's due. So
+  are what counts as opening a scene, and that nothing else waits for him.
+- **Balance.** It's proved that a stack is steady just when each child's load is over its support.
+  The verdict is proved to be a tumble if it isn't, and otherwise to have the stars that its gap
+  earns. Where the weights are, what the floor and the chair support, and when the stack falls are
+  only tested.
+- **Saved stars.** It's proved that recording a result keeps the one with more stars, with its
+  poses, and changes no other scene or routine. The code that forgets everything is proved to run
+  only after a yes in a dialog. It's only tested that a still scene records the stars that its pose
+  earned, that the browser saves just that, that an old save still opens, and that the dialog is the
+  one for "Apply again".
+- **A routine's movement.** It's proved that the angles move evenly, that order and sleeves never
+  change, and that limbs, joints, sleeves and the coat keep their rules at every moment. Which
+  scenes each routine has, which moments can be bent, Undo and "Use my best" are only tested.
+- **Getting up and leaving a routine.** It's proved that after a change, getting up keeps the order,
+  the sleeves and the other two poses, unless it takes back just that change, and the fallen pose
+  stood before it. Leaving is proved to take back at most the one change that has just toppled the
+  pose on show. It's only tested that getting up keeps later work after an Undo too, that the
+  children then stand, that Undo takes back the climb, and that a toppling move does get taken back.
+- **Performances.** It's proved that the moments are played in order with none skipped, that the
+  first that's off balance is a tumble and records nothing, and that otherwise the stars go by the
+  widest gap. How a moment fares is proved to depend only on the routine, its poses and the moment's
+  number. It's only tested that each moment's balance and gap come from its own pose and adult, that
+  rehearsal shows the same, how long it takes, and that a stopped performance saves nothing.
 
-## Choices that the brief left open
-
-- "Differs most" is the greatest distance from a point on either outline to the other figure. The
-  outlines are measured at dots 2 cm apart, so two places that are nearly as bad can be ranked either
-  way. A gap is rounded to whole centimeters before it's shown or judged.
-- The banker remarks all the time, and names the worst place even when he approves. After a tumble
-  there's no silhouette, so he says nothing.
-- A remark that never waits starts the second again even if its words are the same. Loading the page and
-  "Apply again" open a scene. "Start over", "Try again" and choosing the scene that's already open don't.
-  The children get up by whatever ends a tumble, such as Undo or the timeline. If his wait ends just as a
-  performance's next moment is due, he speaks of that next moment.
-- The near sleeve takes any child's near hand, and the far sleeve any child's far hand. Both are sewn
-  on just below the top child's shoulders, and stretch from there.
-- A pointer that's held down anywhere on the children's controls keeps the stack up, and so does a row
-  that's been picked up by a key or a tap. A key on a slider doesn't, but each change that it makes
-  starts the 1.8 seconds again.
-- A touch on a child's slider counts once it's lifted or moves sideways. If it scrolls the page or is
-  interrupted, the pose is as it was, with nothing to undo. While it's setting a slider, a second finger
-  can set another, but can't drag in the picture.
-- Each drag or key press is one step to undo, but changes made while off balance undo as one step, along
-  with the move that toppled that pose.
-- A child leans up to 80° either way. A shoulder swings 70° back and 180° forward, and a hip 45° back
-  and 140° forward. An elbow or a knee folds up to 150°.
-- A rider's two legs move together. When children change places, the poses stay with the places.
-- Nothing collides. Limbs pass through each other and the furniture, and only the floor, the shoulders
-  and the chair bear weight. Only the bottom child's hips, knees and feet are kept above the floor.
-- Order and sleeves can be changed at any moment of a routine. If Undo changes several poses, it shows
-  the nearest of them.
-- After a fall in rehearsal, "Climb back up" takes back the move that caused it, as in a still scene.
-  Bending just the same joints again, as by a key on a slider, counts as part of that move. If any other
-  changes have come since, even while off balance, they're kept. Only the fallen pose then goes back, to
-  angles that stood or else to its opening ones, and Undo takes that back.
-- Leaving a routine takes back a single change that has just toppled the pose on show, unless anything has
-  been changed or undone since, or a performance has just ended. Otherwise it changes nothing, whether the
-  children have fallen or not. A pose that's left off balance falls when it's next shown. Leaving a still
-  scene always picks the children up.
-- During a performance nobody can be bent, and the main button says "Stop". Moving the timeline or
-  opening the offer stops it too, but hiding the browser's tab doesn't. A slow device plays it late,
-  and judges every moment.
-- A moment's mark is the stars that it would earn alone, × for none, or ↓ for a tumble. A stopped
-  performance leaves its marks, and going to another scene clears them.
-- In a routine the counter glides between its places in the three scenes, and the props are those of the
-  nearest pose. "Next scene" goes to a routine with no stars, or else to a scene with none.
-- The hint lights no dot for a hollow, or between poses, where there's none to drag.
-- A tumble takes the focus from the timeline and all the children's controls, but not from other buttons.
-- On a short phone, the picture shrinks to leave room for his bubble above it and the sliders below. The
-  bubble keeps one height, whatever he says. Below 576 pixels, as when the phone is on its side, they both
-  scroll with the page.
+Lengths and angles are proved to within rounding, from a table of 360 directions that the build
+checks. A proof says nothing of code that crashes or never ends, and the one about the dialog relies
+on Stet's experimental model of a page. The `tested claim`s aren't proved. In tests and development
+builds, they check after each event that the gap, the verdict and the place that he names belong to
+the pose on show, and that Undo knows of every finished drag. Other tests show that every scene and
+routine can earn three stars.
 
 ## Known limits
 
-- Only the best passing pose of each scene, or poses of each routine, outlast a reload. Leaving a scene
-  also clears its Undo.
-- The chair holds the bottom child's hips or shoulders from up to 40 cm above the seat, and a foot 6 cm
-  off the floor bears weight.
-- The floor doesn't stop hands or riders' legs, which can go through it when the bottom child sits there.
-- The dots stay 2 cm apart. In 6,300 poses the banker's gap was within 0.6 cm of the true one, so in a
-  near tie he may name the runner-up, or be out by a star.
-- Past the hips' limit, the legs swing with the lean. Within one drag they come back, but after a new
-  drag or a key press they stay swung, until Undo or the hips' sliders move them.
+- Stet's pages are experimental, and this one has only been tried in Chromium. Touch has only been
+  tried by emulation.
+- A reload loses every pose that isn't saved with its stars. The latest pose with equal stars
+  replaces the saved one, even if it fits worse.
+- If the browser can't save, the page warns, and new stars last until a reload. If a save is
+  damaged, as by one pose past its limits, the page opens with no stars and no warning. The version
+  from before routines drops their stars when it saves.
+- The outlines are measured at dots 2 cm apart. In 6,300 poses his gap was within 0.6 cm of the true
+  one, so in a near tie he may name the runner-up, or be out by a star.
+- The chair holds the bottom child's hips or shoulders from up to 40 cm above the seat, and a foot 6
+  cm off the floor bears weight.
+- The floor stops only the bottom child's hips, knees and feet. Hands and riders' legs can go
+  through it.
+- Past the hips' limit, the legs swing with the lean. Within one drag they come back, but after a
+  new drag or a key press they stay swung, until Undo or the hips' sliders move them.
 - A tapped row holds the stack up, even while a finger poses it.
-- The latest pose with equal stars replaces the saved one, even if it fits worse.
 - On a phone held sideways, a swipe on the picture doesn't scroll the page.
 - A swipe that starts on the timeline scrolls the page, and also changes the moment on show.
 - "He sees" is faint in a dark high-contrast theme.
-- Touch has only been tried by emulation.
 
 ## The code
 
-- site/src/rules/ has no vars or views. A `stack` of poses becomes a `skeleton`, which `disguise`
-  dresses by rolling a ball around the children (`cloth`). `inspection` compares that with the `adult`.
-  An `act` has a routine's three stacks, and a `performance` inspects each of its `moments`.
-  A `draft` is an act with its Undo. `pacing` decides when the banker begins each of his `remarks`.
-- site/src/ has the state: `game`, `dragging`, `seating`, `falling`, `performing`, `speaking`,
-  `savings` and `sound`.
-- site/src/views/ draws it, each file with its own style sheet.
+    stet test       # runs the tests, which need Chromium
+    stet prove      # proves the claims
+    stet release    # writes the site to site/dist
+
+- **site/src/rules/** has the calculations and their claims. A `stack` of poses becomes a
+  `skeleton`, which `disguise` dresses and `inspection` compares with the `adult`. An `act` has
+  three stacks, a `draft` is an act with its Undo, and a `performance` inspects each of its
+  `moments`. `pacing` times the banker's `remarks`.
+- **site/src/** has the state. `game` holds the poses and the moment, `picture` works out what they
+  show, and `interview` holds the verdict. Buttons go through `commands`, which cancels any drag
+  first. `pulling` follows drags in the picture, `sliding` follows them on sliders, and `visiting`
+  opens levels. `falling`, `performing` and `speaking` keep time. The page tests share their steps
+  in driver.tests.
+- **site/src/views/** draws it all, each file with its own style sheet. The phone's layout is in
+  site/phone.css.
 
 The page uses Stet's look, icons, tabs, dialog, shortcuts, extra/sortable and extra/undo. It leaves
 out tooltips, since a joint's name follows the nearest joint and not an element under the pointer,
-and toasts, since a verdict has to stay until it's answered. extra/sortable's `dragging` isn't used
-for limbs, because it makes a finger rest before it can drag. The timeline is the
-browser's own slider, since widgets/range_slider is for two thumbs.
+and toasts, since a verdict has to stay until it's answered. Limbs don't use extra/sortable's
+`dragging`, which makes a finger rest before it can drag. The timeline is the browser's own slider,
+since widgets/range_slider is for two thumbs.
