@@ -215,10 +215,10 @@ routine can earn three stars.
   three stacks, a `draft` is an act with its Undo, and a `performance` inspects each of its
   `moments`. `pacing` times the banker's `remarks`.
 - **site/src/** has the state. `game` holds the poses and the moment, `picture` works out what they
-  show, and `interview` holds the verdict. Buttons go through `commands`, which cancels any drag
-  first. `pulling` follows drags in the picture, `sliding` follows them on sliders, and `visiting`
-  opens levels. `falling`, `performing` and `speaking` keep time. The page tests share their steps
-  in driver.tests.
+  show, and `interview` holds the verdict. Buttons that change the poses go through `commands`,
+  which cancels any drag first. `pulling` follows drags in the picture, `sliding` follows them on
+  sliders, and `visiting` opens levels. `falling`, `performing` and `speaking` keep time. The page
+  tests share their steps in driver.tests.
 - **site/src/views/** draws it all, each file with its own style sheet. The phone's layout is in
   site/phone.css.
 
